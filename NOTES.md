@@ -1,0 +1,26 @@
+# Notes
+
+## Open questions about the spec
+- **What time does one reading stand for?** The spec doesn't say. Here the log is told the logger's
+  interval at setup, and a reading stands for the time since the reading before it, but never for
+  more than one interval. The first reading stands for one interval. The "true" degree-hours are
+  those of these readings, so a sensor's own error isn't in the bounds.
+- **What does a merger "lose"?** Here it's the growth in doubt, where a span's doubt is its
+  temperature range times its recorded time, plus 30 degrees times its unrecorded time (or its
+  recorded time, if that's less). The 30 is a guess at how far curing concrete is above its base.
+  It decides which pair merges, and can't make a bound wrong.
+- **Does time below the base count against the total?** Here it earns nothing and takes nothing
+  away.
+
+## Rules that must always hold
+1. The true degree-hours, for any period and any base, lie within the bounds that I'm given.
+2. I'm told that a target is reached only when the lower bound reaches it.
+3. Every reading is in exactly one span: none is lost, and none is counted twice.
+4. Time without readings earns no credit.
+5. No reading in a period is colder or hotter than that period's envelope says.
+6. After setup the log never allocates, however long the logger runs.
+7. When memory is full, the neighboring pair that merges is the one that loses the least.
+
+## Other rules
+- The incoming reading and the newest span count as a neighboring pair.
+- Of pairs that lose equally, the oldest merges.
