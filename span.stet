@@ -1,0 +1,62 @@
+// A span sums up a run of consecutive readings in a fixed amount of memory.
+
+import ./units { Reading, Seconds, Temperature, Time }
+
+pub type Span {
+  pub readonly start: Time,
+  pub readonly end: Time,
+  pub readonly readings: Seconds,  // How many there are. Each lasts at least a second.
+  pub readonly recorded: Seconds,  // The time that they stand for. The rest of the span is gaps.
+  pub readonly low: Temperature,
+  pub readonly high: Temperature,
+  pub readonly sum: Int,  // Each one's temperature, in hundredths of a degree, times its seconds.
+}
+  claim 1 <= @readings <= @recorded <= @end - @start
+  claim @low <= @high
+  claim @low.units * @recorded <= @sum <= @high.units * @recorded
+
+internal fn Span.of(reading: Reading) -> Span {
+  recorded = reading.end - reading.start
+  Span {
+    start: reading.start,
+    end: reading.end,
+    readings: 1,
+    recorded,
+    low: reading.temperature,
+    high: reading.temperature,
+    sum: reading.temperature.units * recorded,
+  }
+}
+
+internal fn Span.merged(self, later: Span) -> Span {
+  require @end <= later.start
+
+  Span {
+    start: @start,
+    end: later.end,
+    readings: @readings + later.readings,
+    recorded: @recorded + later.recorded,
+    low: min(@low, later.low),
+    high: max(@high, later.high),
+    sum: @sum + later.sum,
+  }
+}
+
+// The seconds inside the span that no reading stands for.
+pub fn Span.unrecorded(self) -> Int { @end - @start - @recorded }
+
+// A span forgets where its gaps are, and misplacing a second of gap costs a query the whole
+// distance from the base to the temperature. The base isn't known until then, so this is a typical
+// distance, in hundredths of a degree.
+const gap_weight = 30_00
+
+// How much the span has forgotten, in hundredths of a degree times seconds. A lone reading has
+// none.
+fn Span.doubt(self) -> Int {
+  (@high.units - @low.units) * @recorded + gap_weight * min(@unrecorded(), @recorded)
+}
+
+// How much more would be forgotten if the two spans were merged.
+internal fn Span.merge_loss(self, later: Span) -> Int {
+  @merged(later).doubt() - @doubt() - later.doubt()
+}

@@ -1,0 +1,19 @@
+// The quantities that the package works in. All are exact, so no rounding can creep into a bound.
+
+// Every `Moment.seconds()` is in this range, and any length of time in it, times any difference of
+// temperatures, fits an Int.
+pub const time_limit = 1 << 40
+
+// Whole seconds since any fixed origin, such as 1970 or the moment that the logger was switched on.
+pub type Time = Int where -time_limit <= it <= time_limit
+
+// A length of time in seconds, up to the whole range of Time.
+pub type Seconds = Int where 0 <= it <= 2 * time_limit
+
+pub type Degrees = Decimal(2)
+
+// Celsius or Fahrenheit, so long as a log's readings and bases all use the same one.
+pub type Temperature = Degrees where -1000 <= it <= 1000
+
+// A temperature that held from `start` up to `end`.
+pub data Reading { start: Time, end: Time, temperature: Temperature } where start < end
