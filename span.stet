@@ -1,6 +1,6 @@
 // A span sums up a run of consecutive readings in a fixed amount of memory.
 
-import ./units { Reading, Seconds, Temperature, Time }
+import ./units { Period, Reading, Seconds, Temperature, Time }
 
 pub type Span {
   pub readonly start: Time,
@@ -59,4 +59,43 @@ fn Span.doubt(self) -> Int {
 // How much more would be forgotten if the two spans were merged.
 internal fn Span.merge_loss(self, later: Span) -> Int {
   @merged(later).doubt() - @doubt() - later.doubt()
+}
+
+// "Warmth" is the degrees above the base, added up over time. It's counted exactly, in hundredths
+// of a degree times seconds.
+
+// The least warmth that this span's readings can have had during the period.
+internal fn Span.least_warmth(self, period: Period, base: Temperature) -> Int {
+  // At worst, all of the gaps fall inside the period.
+  inside = max(0, period.overlap(@start, @end) - @unrecorded())
+
+  // The time inside was no colder than the low, and the time outside no hotter than the high.
+  max(
+    inside * above(@low, base),
+    @sum - base.units * @recorded - (@recorded - inside) * above(@high, base),
+  )
+}
+
+// The most warmth that this span's readings can have had during the period.
+internal fn Span.most_warmth(self, period: Period, base: Temperature) -> Int {
+  // At best, all of the gaps fall outside the period.
+  inside = min(period.overlap(@start, @end), @recorded)
+
+  // The time inside was no hotter than the high, and the time outside no colder than the low.
+  min(inside * above(@high, base), @most_in_all(base) - (@recorded - inside) * above(@low, base))
+}
+
+// The most warmth that the whole span can have had.
+fn Span.most_in_all(self, base: Temperature) -> Int {
+  if base <= @low { return @sum - base.units * @recorded }
+  if base >= @high { return 0 }
+
+  // With the base in between, the warmest history that has this sum spends all of its time at the
+  // low or at the high. Warmth is a whole number, so rounding down can't cut any off.
+  over_low = @sum - @low.units * @recorded
+  Int(i128(over_low) * (@high.units - base.units) / (@high.units - @low.units))
+}
+
+fn above(temperature: Temperature, base: Temperature) -> Int {
+  max(0, temperature.units - base.units)
 }

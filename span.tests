@@ -1,3 +1,6 @@
+import arrays
+import ./units { Degrees }
+
 fn lone(start: Time, end: Time, temperature: Temperature) -> Span {
   Span.of(Reading { start, end, temperature })
 }
@@ -30,4 +33,66 @@ test "merging across a gap loses where the gap was" {
 test "the longest and widest merger doesn't overflow" {
   limit = 1 << 40
   expect lone(-limit, 0, -1000).merge_loss(lone(0, limit, 1000)) == 200_000 * 2 * limit
+}
+
+fn Span.warmth(self, from: Time, to: Time, base: Temperature) -> (Int, Int) {
+  (@least_warmth(Period { from, to }, base), @most_warmth(Period { from, to }, base))
+}
+
+test "a lone reading's warmth is exact for any period" {
+  span = lone(100, 200, 25)
+  expect span.warmth(0, 300, 10) == (1500 * 100, 1500 * 100)
+  expect span.warmth(130, 150, 10) == (1500 * 20, 1500 * 20)
+  expect span.warmth(200, 300, 10) == (0, 0)
+  expect span.warmth(0, 300, 26) == (0, 0)
+}
+
+test "a whole span's warmth is exact unless the base is between its low and its high" {
+  span = lone(0, 10, 10).merged(lone(10, 20, 20)).merged(lone(50, 60, 30))
+  expect span.warmth(0, 60, 10) == (1000 * 30, 1000 * 30)
+  expect span.warmth(0, 60, 30) == (0, 0)
+  expect span.warmth(0, 60, 20) == (0, 1000 * 15)
+}
+
+test "a period that could be all gap is sure of no warmth" {
+  span = lone(0, 10, 20).merged(lone(50, 60, 20))
+  expect span.warmth(10, 50, 0) == (0, 2000 * 20)
+  expect span.warmth(5, 50, 0) == (2000 * 5, 2000 * 20)
+}
+
+test "the longest and widest span's warmth doesn't overflow" {
+  limit = 1 << 40
+  span = lone(-limit, 0, -1000).merged(lone(0, limit, 1000))
+  expect span.warmth(-limit, limit, -999.99) == (99_999 * 2 * limit, 199_999 * limit)
+}
+
+// Five seconds, of which each has no reading or one of 0.00 to 0.03 degrees.
+type History = [Int?; 5]
+
+fn every_history() -> List<History> {
+  List.filled_by(5.pow(5), code => arrays.filled_by(second => {
+    digit = code / 5.pow(second) % 5
+    if digit == 4 { none } else { some(digit) }
+  }))
+}
+
+fn span_of(history: History) -> Span? {
+  var span: Span? = none
+  for second, hundredths in history {
+    reading = lone(second, second + 1, Degrees.units(hundredths else continue))
+    span = if span is some(earlier) { earlier.merged(reading) } else { reading }
+  }
+
+  span
+}
+
+test "the bounds hold for every short history" {
+  (from, to) = each((0, 5), (0, 2), (1, 4), (2, 3), (3, 5))
+  base = each(-1..=3)
+  for history in every_history() {
+    span = span_of(history) else continue
+    warmth = history[from..to].sum(hundredths => max(0, (hundredths else base) - base))
+    (least, most) = span.warmth(from, to, Degrees.units(base))
+    expect least <= warmth <= most
+  }
 }

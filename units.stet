@@ -17,3 +17,11 @@ pub type Temperature = Degrees where -1000 <= it <= 1000
 
 // A temperature that held from `start` up to `end`.
 pub data Reading { start: Time, end: Time, temperature: Temperature } where start < end
+
+// The time from `from` up to `to`, which includes the first and not the second.
+pub data Period { from: Time, to: Time } where from <= to
+
+// The seconds that this period shares with the time from `start` up to `end`.
+internal fn Period.overlap(self, start: Time, end: Time) -> Seconds {
+  max(0, min(@to, end) - max(@from, start))
+}
