@@ -1,0 +1,86 @@
+// Compares the package with a plain version that keeps every reading, and shares none of its code.
+
+import curelog { CuringLog, Degrees }
+import random
+
+// Temperatures here are in hundredths of a degree.
+data Sample { start: Int, end: Int, temperature: Int }
+
+// Each group is the readings of one span.
+type PlainLog { capacity: Int, interval: Int, groups: List<List<Sample>> = [] }
+
+fn PlainLog.record(edit self, at: Int, temperature: Int) {
+  var start = at - @interval
+  if @groups.last() is some(group) { start = max(start, group[group.size - 1].end) }
+  @groups.push([Sample { start, end: at, temperature }])
+  if @groups.size <= @capacity { return }
+
+  losses = List.filled_by(@capacity, i => {
+    doubt(@groups[i] + @groups[i + 1]) - doubt(@groups[i]) - doubt(@groups[i + 1])
+  })
+
+  first_least = losses.find_where(loss => loss == losses.min()) else panic("there's a pair")
+  later = @groups.remove(first_least + 1)
+  @groups[first_least].append(later)
+}
+
+data Summary { start: Int, end: Int, readings: Int, recorded: Int, low: Int, high: Int, sum: Int }
+
+fn summary(group: [Sample]) -> Summary {
+  temperatures = group.map(sample => sample.temperature).sorted()
+  Summary {
+    start: group[0].start,
+    end: group[group.size - 1].end,
+    readings: group.size,
+    recorded: group.sum(sample => sample.end - sample.start),
+    low: temperatures[0],
+    high: temperatures[group.size - 1],
+    sum: group.sum(sample => sample.temperature * (sample.end - sample.start)),
+  }
+}
+
+fn doubt(group: [Sample]) -> Int {
+  Summary { start, end, recorded, low, high, .. } = summary(group)
+  (high - low) * recorded + 3000 * min(end - start - recorded, recorded)
+}
+
+fn summaries(log: CuringLog) -> List<Summary> {
+  log.spans().map(span => Summary {
+    start: span.start,
+    end: span.end,
+    readings: span.readings,
+    recorded: span.recorded,
+    low: span.low.units,
+    high: span.high.units,
+    sum: span.sum,
+  })
+}
+
+// Gives both logs the same readings, of which some are early, late or after an outage. A narrow
+// spread of temperatures makes many pairs tie.
+fn run(edit rng: random.Rng, check: fn(CuringLog, PlainLog)) {
+  capacity = 1 + rng.below(12)
+  interval = [1, 7, 600, 3600][rng.below(4)]
+  spread = [0, 1, 300, 100_000][rng.below(4)]
+  var log = CuringLog(capacity, interval), plain = PlainLog { capacity, interval }
+  var at = rng.below(10_000) - 5000
+  for _ in 0..60 {
+    at += match rng.below(8) {
+      0 => 1 + rng.below(2 * interval)
+      1 => 1 + rng.below(30 * interval)
+      else => interval
+    }
+
+    temperature = rng.below(2 * spread + 1) - spread
+    log.record(at, Degrees.units(temperature)) catch _ { panic("the readings are in order") }
+    plain.record(at, temperature)
+    check(log, plain)
+  }
+}
+
+test "after each reading, the spans are those of the plain version" (seed: u32) {
+  var rng = random.new(seed)
+  run(edit rng, (log, plain) => {
+    expect summaries(log) == plain.groups.map(group => summary(group))
+  })
+}
