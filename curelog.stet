@@ -11,6 +11,7 @@ pub type Seconds = units.Seconds
 pub type Time = units.Time
 pub type Degrees = units.Degrees
 pub type Temperature = units.Temperature
+pub type Period = units.Period
 pub type Span = span.Span
 pub type Spans = timeline.Spans
 
@@ -19,6 +20,20 @@ pub type Capacity = Int where 1 <= it <= 1 << 32
 
 // The seconds from one of the logger's readings to the next.
 pub type Interval = units.Seconds where it >= 1
+
+// Degrees above a base, times hours.
+pub type DegreeHours = Decimal(2)
+
+// The true amount is at least `lower` and at most `upper`.
+pub data Bounds { lower: DegreeHours, upper: DegreeHours }
+
+// No reading was colder than `low` or hotter than `high`.
+pub data Envelope { low: Temperature, high: Temperature }
+
+// The period that has every reading in it.
+pub const all_time: Period = Period { from: -time_limit, to: time_limit }
+
+const seconds_per_hour = 3600
 
 pub type CuringLog {
   pub readonly interval: Interval,
@@ -50,3 +65,37 @@ pub fn CuringLog.record(edit self, at: Time, temperature: Temperature) fails Out
 
 // The spans, from the oldest to the newest.
 pub fn CuringLog.spans(self) -> Spans { @timeline.in_order() }
+
+// Bounds the degree-hours above `base` during a period. Time below the base, and time without
+// readings, count as nothing.
+pub fn CuringLog.degree_hours(self, period: Period, base: Temperature) -> Bounds {
+  var least = 0, most = 0
+  for each in @timeline.unordered() {
+    least += each.least_warmth(period, base)
+    most += each.most_warmth(period, base)
+  }
+
+  // This is the only rounding, and it's outward.
+  Bounds {
+    lower: DegreeHours.units(least.floor_div(seconds_per_hour)),
+    upper: DegreeHours.units(most.ceil_div(seconds_per_hour)),
+  }
+}
+
+// Whether it's certain that the period earned `target` degree-hours above `base`.
+pub fn CuringLog.has_reached(self, period: Period, base: Temperature, target: DegreeHours) -> Bool {
+  @degree_hours(period, base).lower >= target
+}
+
+// Bounds the temperatures that were read during a period. It's none if the period touches no span,
+// and it says nothing about the temperature in a gap.
+pub fn CuringLog.envelope(self, period: Period) -> Envelope? {
+  var envelope: Envelope? = none
+  for each in @timeline.unordered() {
+    if period.overlap(each.start, each.end) == 0 { continue }
+    so_far = envelope else Envelope { low: each.low, high: each.high }
+    envelope = Envelope { low: min(so_far.low, each.low), high: max(so_far.high, each.high) }
+  }
+
+  envelope
+}

@@ -44,3 +44,70 @@ test "a repeated or earlier reading is refused, and changes nothing" {
   expect log == hourly(2, [10, 20])
   expect "{OutOfOrder { at: 1, latest: 2 }}" == "a reading at 1 isn't later than the last one, at 2"
 }
+
+fn between_hours(from: Int, to: Int) -> Period { Period { from: from * 3600, to: to * 3600 } }
+
+fn exactly(amount: DegreeHours) -> Bounds { Bounds { lower: amount, upper: amount } }
+
+test "degree-hours are exact until something is merged" {
+  log = hourly(4, [20, 5, none, 30.5])
+  expect log.degree_hours(all_time, 10) == exactly(30.5)
+  expect log.degree_hours(all_time, -10) == exactly(85.5)
+  expect log.degree_hours(Period { from: 1800, to: 12_600 }, 10) == exactly(15.25)
+}
+
+test "a merged span gives a range" {
+  log = hourly(1, [10, 20, 30])
+  expect log.degree_hours(all_time, 0) == exactly(60)
+  expect log.degree_hours(all_time, 20) == Bounds { lower: 0, upper: 15 }
+  expect log.degree_hours(between_hours(1, 2), 0) == Bounds { lower: 10, upper: 30 }
+  expect log.degree_hours(between_hours(0, 2), 0) == Bounds { lower: 30, upper: 50 }
+}
+
+test "the bounds are rounded outward" {
+  var log = CuringLog(1, 60)
+  log.record(60, 1)
+  expect log.degree_hours(all_time, 0) == Bounds { lower: 0.01, upper: 0.02 }
+}
+
+test "time without readings earns nothing, even inside a span" {
+  log = hourly(each(1, 2), [20, none, none, none, 20])
+  expect log.degree_hours(between_hours(-50, 50), 0) == exactly(40)
+  expect log.degree_hours(between_hours(1, 4), 0).lower == 0
+  expect log.degree_hours(between_hours(5, 50), 0) == exactly(0)
+}
+
+test "a clock that leaps far ahead earns only one interval" {
+  var log = hourly(each(1, 2), [20])
+  log.record(all_time.to, 20)
+  expect log.degree_hours(all_time, 0) == exactly(40)
+}
+
+test "an empty log or period has no warmth and no envelope" {
+  expect hourly(2, []).degree_hours(all_time, -10) == exactly(0)
+  expect hourly(2, []).envelope(all_time) is none
+  expect hourly(1, [10, 30]).degree_hours(between_hours(1, 1), 0) == exactly(0)
+  expect hourly(1, [10, 30]).envelope(between_hours(1, 1)) is none
+}
+
+test "a target is reached only when the lower bound reaches it" {
+  // The last two hours really earned 50, but the log can only be sure of 30.
+  log = hourly(1, [10, 20, 30])
+  expect log.has_reached(between_hours(1, 3), 0, 30)
+  expect not log.has_reached(between_hours(1, 3), 0, 30.01)
+}
+
+test "the envelope is of the spans that the period touches" {
+  log = hourly(3, [10, 11, none, 30, -4])
+  expect log.envelope(all_time) == Envelope { low: -4, high: 30 }
+  expect log.envelope(between_hours(1, 3)) == Envelope { low: 10, high: 11 }
+  expect log.envelope(between_hours(2, 3)) is none
+}
+
+test "the most extreme readings, over all of time, don't overflow" {
+  var log = CuringLog(each(1, 2), 1 << 40)
+  log.record(0, 1000)
+  log.record(1 << 40, 1000)
+  expect log.degree_hours(all_time, -1000).lower == 1_221_679_586_417.77
+  expect log.degree_hours(all_time, 1000) == exactly(0)
+}

@@ -1,6 +1,6 @@
 // Compares the package with a plain version that keeps every reading, and shares none of its code.
 
-import curelog { CuringLog, Degrees }
+import curelog { CuringLog, DegreeHours, Degrees, Period, all_time }
 import random
 
 // Temperatures here are in hundredths of a degree.
@@ -82,5 +82,58 @@ test "after each reading, the spans are those of the plain version" (seed: u32) 
   var rng = random.new(seed)
   run(edit rng, (log, plain) => {
     expect summaries(log) == plain.groups.map(group => summary(group))
+  })
+}
+
+// Every reading that has some time in the period, cut down to that time.
+fn PlainLog.during(self, period: Period) -> List<Sample> {
+  @groups
+    .flat_map(group => group)
+    .map(all => Sample { ..all, start: max(all.start, period.from), end: min(all.end, period.to) })
+    .filter(sample => sample.start < sample.end)
+}
+
+// In hundredths of a degree times seconds.
+fn warmth(samples: [Sample], base: Int) -> Int {
+  warm = samples.filter(sample => sample.temperature > base)
+  warm.sum(sample => (sample.temperature - base) * (sample.end - sample.start))
+}
+
+// A time at or near one end of a reading.
+fn pick_time(edit rng: random.Rng, samples: [Sample]) -> Int {
+  sample = samples[rng.below(samples.size)]
+  [sample.start, sample.end][rng.below(2)] + [0, 0, -1, 1, rng.below(9000)][rng.below(5)]
+}
+
+test "after each reading, any period's true warmth and temperatures are in bounds" (seed: u32) {
+  var rng = random.new(seed), picks = random.new(Int(seed) + 1)
+  run(edit rng, (log, plain) => {
+    all = plain.during(all_time)
+    ends = [pick_time(edit picks, all), pick_time(edit picks, all)].sorted()
+    period = Period { from: ends[0], to: ends[1] }
+    near_a_reading = all[picks.below(all.size)].temperature + picks.below(201) - 100
+    base = Degrees.units(near_a_reading.clamp(-100_000, 100_000))
+
+    samples = plain.during(period)
+    truth = warmth(samples, base.units)
+    bounds = log.degree_hours(period, base)
+    expect 0 <= bounds.lower.units * 3600 <= truth <= bounds.upper.units * 3600
+    expect not log.has_reached(period, base, DegreeHours.units(truth / 3600 + 1))
+
+    envelope = log.envelope(period)
+    expect samples.all(sample => {
+      envelope is some(it) and it.low.units <= sample.temperature <= it.high.units
+    })
+  })
+}
+
+test "merging loses none of the total above a base that no reading is below" (seed: u32) {
+  var rng = random.new(seed)
+  run(edit rng, (log, plain) => {
+    all = plain.during(all_time)
+    base = all.map(sample => sample.temperature).sorted()[0]
+    bounds = log.degree_hours(all_time, Degrees.units(base))
+    expect bounds.lower.units == warmth(all, base) / 3600
+    expect bounds.upper.units == (warmth(all, base) + 3599) / 3600
   })
 }
