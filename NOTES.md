@@ -5,7 +5,7 @@
   interval at setup, and a reading stands for the time since the reading before it, but never for
   more than one interval. The first reading stands for one interval. The "true" degree-hours are
   those of these readings, so a sensor's own error isn't in the bounds.
-- **What does a merger "lose"?** Here it's the growth in doubt, where a span's doubt is its
+- **What does a merger "lose"?** Here it's all that the merged span would have forgotten: its
   temperature range times its recorded time, plus 30 degrees times its unrecorded time (or its
   recorded time, if that's less). The 30 is a guess at how far curing concrete is above its base.
   It decides which pair merges, and can't make a bound wrong.

@@ -111,3 +111,12 @@ test "the most extreme readings, over all of time, don't overflow" {
   expect log.degree_hours(all_time, -1000).lower == 1_221_679_586_417.77
   expect log.degree_hours(all_time, 1000) == exactly(0)
 }
+
+test "a daily swing doesn't let one span swallow the later days" {
+  var log = CuringLog(48, 600)
+  for step in 1..=14 * 144 {
+    log.record(step * 600, Degrees.units(10 * (step % 144 - 72).abs()))
+  }
+
+  expect log.spans().all(each => each.recorded <= 12 * 3600)
+}

@@ -50,15 +50,16 @@ pub fn Span.unrecorded(self) -> Int { @end - @start - @recorded }
 // distance, in hundredths of a degree.
 const gap_weight = 30_00
 
-// How much the span has forgotten, in hundredths of a degree times seconds. A lone reading has
-// none.
-fn Span.doubt(self) -> Int {
-  (@high.units - @low.units) * @recorded + gap_weight * min(@unrecorded(), @recorded)
-}
-
-// How much more would be forgotten if the two spans were merged.
+// How much of their readings two spans would have forgotten once merged, in hundredths of a degree
+// times seconds.
+//
+// This includes what they've forgotten already. If it counted only the increase, a span that was
+// once as wide as the daily swing would be the cheapest home for every later reading, and would
+// swallow weeks of them while older spans kept their detail.
 internal fn Span.merge_loss(self, later: Span) -> Int {
-  @merged(later).doubt() - @doubt() - later.doubt()
+  both = @merged(later)
+  spread = both.high.units - both.low.units
+  spread * both.recorded + gap_weight * min(both.unrecorded(), both.recorded)
 }
 
 // "Warmth" is the degrees above the base, added up over time. It's counted exactly, in hundredths

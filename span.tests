@@ -17,10 +17,10 @@ test "merging equal temperatures loses nothing" {
   expect lone(0, 60, 20).merge_loss(lone(60, 600, 20)) == 0
 }
 
-test "a merger loses the area that it adds to the envelope" {
+test "a merger loses the area between its low and its high" {
   expect lone(0, 60, 20).merge_loss(lone(60, 100, 21)) == 100 * 100
   wide = lone(0, 60, 20).merged(lone(60, 100, 22))
-  expect wide.merge_loss(lone(100, 110, 21)) == 200 * 10
+  expect wide.merge_loss(lone(100, 110, 21)) == 200 * 110
 }
 
 test "merging across a gap loses where the gap was" {

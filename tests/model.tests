@@ -15,10 +15,7 @@ fn PlainLog.record(edit self, at: Int, temperature: Int) {
   @groups.push([Sample { start, end: at, temperature }])
   if @groups.size <= @capacity { return }
 
-  losses = List.filled_by(@capacity, i => {
-    doubt(@groups[i] + @groups[i + 1]) - doubt(@groups[i]) - doubt(@groups[i + 1])
-  })
-
+  losses = List.filled_by(@capacity, i => loss_in(@groups[i] + @groups[i + 1]))
   first_least = losses.find_where(loss => loss == losses.min()) else panic("there's a pair")
   later = @groups.remove(first_least + 1)
   @groups[first_least].append(later)
@@ -39,7 +36,7 @@ fn summary(group: [Sample]) -> Summary {
   }
 }
 
-fn doubt(group: [Sample]) -> Int {
+fn loss_in(group: [Sample]) -> Int {
   Summary { start, end, recorded, low, high, .. } = summary(group)
   (high - low) * recorded + 3000 * min(end - start - recorded, recorded)
 }
