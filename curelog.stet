@@ -71,6 +71,7 @@ pub fn CuringLog.spans(self) -> Spans { @timeline.in_order() }
 pub fn CuringLog.degree_hours(self, period: Period, base: Temperature) -> Bounds {
   var least = 0, most = 0
   for each in @timeline.unordered() {
+    if not period.touches(each.start, each.end) { continue }
     least += each.least_warmth(period, base)
     most += each.most_warmth(period, base)
   }
@@ -92,7 +93,7 @@ pub fn CuringLog.has_reached(self, period: Period, base: Temperature, target: De
 pub fn CuringLog.envelope(self, period: Period) -> Envelope? {
   var envelope: Envelope? = none
   for each in @timeline.unordered() {
-    if period.overlap(each.start, each.end) == 0 { continue }
+    if not period.touches(each.start, each.end) { continue }
     so_far = envelope else Envelope { low: each.low, high: each.high }
     envelope = Envelope { low: min(so_far.low, each.low), high: max(so_far.high, each.high) }
   }

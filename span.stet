@@ -67,6 +67,8 @@ internal fn Span.merge_loss(self, later: Span) -> Int {
 
 // The least warmth that this span's readings can have had during the period.
 internal fn Span.least_warmth(self, period: Period, base: Temperature) -> Int {
+  if period.covers(@start, @end) { return max(0, @sum - base.units * @recorded) }
+
   // At worst, all of the gaps fall inside the period.
   inside = max(0, period.overlap(@start, @end) - @unrecorded())
 
@@ -79,6 +81,8 @@ internal fn Span.least_warmth(self, period: Period, base: Temperature) -> Int {
 
 // The most warmth that this span's readings can have had during the period.
 internal fn Span.most_warmth(self, period: Period, base: Temperature) -> Int {
+  if period.covers(@start, @end) { return @most_in_all(base) }
+
   // At best, all of the gaps fall outside the period.
   inside = min(period.overlap(@start, @end), @recorded)
 

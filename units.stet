@@ -25,3 +25,7 @@ pub data Period { from: Time, to: Time } where from <= to
 internal fn Period.overlap(self, start: Time, end: Time) -> Seconds {
   max(0, min(@to, end) - max(@from, start))
 }
+
+internal fn Period.touches(self, start: Time, end: Time) -> Bool { @overlap(start, end) > 0 }
+
+internal fn Period.covers(self, start: Time, end: Time) -> Bool { @from <= start and end <= @to }
