@@ -2,6 +2,8 @@
 
 import ./units { Period, Reading, Seconds, Temperature, Time }
 
+part proofs/span
+
 pub type Span {
   pub readonly start: Time,
   pub readonly end: Time,
@@ -67,6 +69,9 @@ internal fn Span.merge_loss(self, later: Span) -> Int {
 
 // The least warmth that this span's readings can have had during the period.
 internal fn Span.least_warmth(self, period: Period, base: Temperature) -> Int {
+  claim result == @least(period, base)
+  claim never panics
+
   if period.covers(@start, @end) { return max(0, @sum - base.units * @recorded) }
 
   // At worst, all of the gaps fall inside the period.
@@ -81,6 +86,10 @@ internal fn Span.least_warmth(self, period: Period, base: Temperature) -> Int {
 
 // The most warmth that this span's readings can have had during the period.
 internal fn Span.most_warmth(self, period: Period, base: Temperature) -> Int {
+  claim result == @most(period, base)
+  claim never panics
+
+  proof ceiling_is_in_range(self, base)
   if period.covers(@start, @end) { return @most_in_all(base) }
 
   // At best, all of the gaps fall outside the period.
@@ -92,6 +101,9 @@ internal fn Span.most_warmth(self, period: Period, base: Temperature) -> Int {
 
 // The most warmth that the whole span can have had.
 fn Span.most_in_all(self, base: Temperature) -> Int {
+  claim result == @ceiling(base)
+  claim never panics
+
   if base <= @low { return @sum - base.units * @recorded }
   if base >= @high { return 0 }
 

@@ -29,3 +29,10 @@ internal fn Period.overlap(self, start: Time, end: Time) -> Seconds {
 internal fn Period.touches(self, start: Time, end: Time) -> Bool { @overlap(start, end) > 0 }
 
 internal fn Period.covers(self, start: Time, end: Time) -> Bool { @from <= start and end <= @to }
+
+// The true warmth of a reading during a period, which all of the claims about bounds are judged by.
+// It's in hundredths of a degree times seconds.
+internal spec fn Reading.warmth(self, period: Period, base: Temperature) -> Int {
+  seconds = min(@end, period.to) - max(@start, period.from)
+  if seconds > 0 and @temperature > base { seconds * (@temperature.units - base.units) } else { 0 }
+}

@@ -1,0 +1,136 @@
+// Why a span's bounds are right: a lone reading's are exact, and a merger can only widen them.
+
+part of span
+
+// The bounds that the code works out, in exact arithmetic and without its shortcuts.
+
+internal spec fn Span.least(self, period: Period, base: Temperature) -> Int {
+  inside = @least_inside(period)
+  max(
+    inside * excess(@low, base),
+    @sum - base.units * @recorded - (@recorded - inside) * excess(@high, base),
+  )
+}
+
+internal spec fn Span.most(self, period: Period, base: Temperature) -> Int {
+  inside = @most_inside(period)
+  min(inside * excess(@high, base), @ceiling(base) - (@recorded - inside) * excess(@low, base))
+}
+
+spec fn Span.ceiling(self, base: Temperature) -> Int {
+  if base <= @low { return @sum - base.units * @recorded }
+  if base >= @high { return 0 }
+  (@sum - @low.units * @recorded) * (@high.units - base.units) / (@high.units - @low.units)
+}
+
+spec fn Span.least_inside(self, period: Period) -> Int {
+  max(0, min(@end, period.to) - max(@start, period.from) - (@end - @start - @recorded))
+}
+
+spec fn Span.most_inside(self, period: Period) -> Int {
+  min(max(0, min(@end, period.to) - max(@start, period.from)), @recorded)
+}
+
+spec fn excess(temperature: Temperature, base: Temperature) -> Int {
+  max(0, temperature.units - base.units)
+}
+
+internal spec fn Span.is_just(self, reading: Reading) -> Bool {
+  @start == reading.start
+    and @end == reading.end
+    and @readings == 1
+    and @recorded == reading.end - reading.start
+    and @low == reading.temperature
+    and @high == reading.temperature
+    and @sum == reading.temperature.units * @recorded
+}
+
+internal spec fn Span.is_merger_of(self, a: Span, b: Span) -> Bool {
+  a.end <= b.start
+    and @start == a.start
+    and @end == b.end
+    and @readings == a.readings + b.readings
+    and @recorded == a.recorded + b.recorded
+    and @low == min(a.low, b.low)
+    and @high == max(a.high, b.high)
+    and @sum == a.sum + b.sum
+}
+
+internal proof fn lone_is_exact(span: Span, reading: Reading, period: Period, base: Temperature) {
+  require span.is_just(reading)
+  claim span.least(period, base) == reading.warmth(period, base)
+  claim span.most(period, base) == reading.warmth(period, base)
+
+  prove span.least_inside(period) == span.most_inside(period)
+  prove reading.warmth(period, base) == span.most_inside(period) * excess(span.low, base)
+  prove span.ceiling(base) == span.recorded * excess(span.low, base)
+}
+
+internal proof fn untouched_has_none(span: Span, period: Period, base: Temperature) {
+  require min(span.end, period.to) <= max(span.start, period.from)
+  claim span.least(period, base) == 0 and span.most(period, base) == 0
+
+  ceiling_is_in_range(span, base)
+}
+
+proof fn ceiling_is_in_range(span: Span, base: Temperature) {
+  claim span.recorded * excess(span.low, base) <= span.ceiling(base)
+  claim span.ceiling(base) <= span.recorded * excess(span.high, base)
+}
+
+internal proof fn merger_widens(both: Span, a: Span, b: Span, period: Period, base: Temperature) {
+  require both.is_merger_of(a, b)
+  claim both.least(period, base) <= a.least(period, base) + b.least(period, base)
+  claim both.most(period, base) >= a.most(period, base) + b.most(period, base)
+
+  lows = (excess(both.low, base), excess(a.low, base), excess(b.low, base))
+  highs = (excess(both.high, base), excess(a.high, base), excess(b.high, base))
+  least = (both.least_inside(period), a.least_inside(period), b.least_inside(period))
+  most = (both.most_inside(period), a.most_inside(period), b.most_inside(period))
+
+  less_time_and_colder(least, lows)
+  more_time_and_hotter((both.recorded - least.0, a.recorded - least.1, b.recorded - least.2), highs)
+  more_time_and_hotter(most, highs)
+  less_time_and_colder((both.recorded - most.0, a.recorded - most.1, b.recorded - most.2), lows)
+  ceiling_grows(both, a, b, base)
+}
+
+// In these two, each triple is for a merged span and then for its two parts.
+
+proof fn less_time_and_colder(time: (Int, Int, Int), heat: (Int, Int, Int)) {
+  require 0 <= time.1, 0 <= time.2, time.0 <= time.1 + time.2, 0 <= heat.0 <= min(heat.1, heat.2)
+  claim time.0 * heat.0 <= time.1 * heat.1 + time.2 * heat.2
+}
+
+proof fn more_time_and_hotter(time: (Int, Int, Int), heat: (Int, Int, Int)) {
+  require 0 <= time.1, 0 <= time.2, time.0 >= time.1 + time.2, heat.0 >= max(heat.1, heat.2) >= 0
+  claim time.0 * heat.0 >= time.1 * heat.1 + time.2 * heat.2
+}
+
+proof fn ceiling_grows(both: Span, a: Span, b: Span, base: Temperature) {
+  require both.is_merger_of(a, b)
+  claim both.ceiling(base) >= a.ceiling(base) + b.ceiling(base)
+
+  if both.low < base < both.high {
+    under_wider_chord(a, both.low.units, both.high.units, base)
+    under_wider_chord(b, both.low.units, both.high.units, base)
+  }
+}
+
+// A span's ceiling is no higher than it would be with a lower low and a higher high.
+proof fn under_wider_chord(span: Span, low: Int, high: Int, base: Temperature) {
+  require low <= span.low.units, span.high.units <= high, low < base.units < high
+  claim span.ceiling(base) * (high - low) <= (span.sum - low * span.recorded) * (high - base.units)
+
+  if span.low < base < span.high {
+    (l, h, b) = (span.low.units, span.high.units, base.units)
+    over_low = span.sum - l * span.recorded
+    prove span.ceiling(base) * (h - l) <= over_low * (h - b)
+    prove (h - b) * (high - low) <= (h - low) * (high - b)
+    prove over_low * (h - low) <= (span.sum - low * span.recorded) * (h - l)
+    prove span.ceiling(base) * (h - l) * (high - low) <= over_low * (h - b) * (high - low)
+    prove over_low * (h - b) * (high - low) <= over_low * (h - low) * (high - b)
+    prove over_low * (h - low) * (high - b)
+      <= (span.sum - low * span.recorded) * (h - l) * (high - b)
+  }
+}
