@@ -2,6 +2,7 @@
 
 pub module
 
+import ./account { accounts_for }
 import ./span
 import ./timeline { Timeline }
 import ./units { Reading, time_limit }
@@ -39,7 +40,14 @@ pub type CuringLog {
   pub readonly interval: Interval,
   latest: Time,  // When the last reading was taken, or the start of time if there's been none.
   timeline: Timeline,
+  history: ProofOnly<List<Reading>>,  // Every reading so far. It takes no memory.
 }
+  claim accounts_for(@timeline.unordered(), @history)
+  claim @latest == (@history.last()?.end else -time_limit)
+
+  // No second is counted twice, and no reading stands for more than an interval.
+  claim every i in 1..@history.size { @history[i - 1].end <= @history[i].start }
+  claim every reading in @history { reading.end - reading.start <= @interval }
 
 // A reading wasn't later than the one before it. Taking it would count the same time twice.
 pub data OutOfOrder { at: Time, latest: Time }
@@ -52,14 +60,33 @@ OutOfOrder is Shown {
 
 // Allocates all the memory that the log will ever use.
 pub fn CuringLog.new(capacity: Capacity, interval: Interval) -> CuringLog {
-  CuringLog { interval, latest: -time_limit, timeline: Timeline.new(capacity) }
+  claim result.history.size == 0 and result.interval == interval
+
+  CuringLog {
+    interval,
+    latest: -time_limit,
+    timeline: Timeline.new(capacity),
+    history: proof_only([]),
+  }
 }
 
 // Adds a reading that was taken at `at`. It stands for the time since the last one, but for no more
 // than one interval, so the rest of a longer wait is a gap that earns nothing.
 pub fn CuringLog.record(edit self, at: Time, temperature: Temperature) fails OutOfOrder {
+  claim fails == (at <= old @latest)
+  claim if fails { identical(self, old self) }
+  claim if succeeds {
+    start = max(old @latest, at - @interval)
+    @latest == at and @history == old @history + [Reading { start, end: at, temperature }]
+  }
+
+  claim @interval == old @interval
+  claim never allocates
+
   if at <= @latest { fail OutOfOrder { at, latest: @latest } }
-  @timeline.add(Span.of(Reading { start: max(@latest, at - @interval), end: at, temperature }))
+  reading = Reading { start: max(@latest, at - @interval), end: at, temperature }
+  @timeline.add(reading, @history)
+  @history = proof_only(@history + [reading])
   @latest = at
 }
 

@@ -4,6 +4,7 @@
 // span's slot and the new span takes the later one's, so the slots in use have no holes, and the
 // oldest span is always in slot 0.
 
+import ./account { accounts_for, adding_keeps_account, merging_keeps_account }
 import ./merge_heap { MergeHeap, Offer, Slot, no_offer }
 import ./span { Span }
 import ./units { Reading }
@@ -35,12 +36,20 @@ internal fn Timeline.new(capacity: Size) -> Timeline {
 // Every span, in no particular order.
 internal fn Timeline.unordered(self) -> [Span] { @slots[..@size] }
 
-// Adds a span that's later than all the others.
-internal fn Timeline.add(edit self, span: Span) {
+// Adds a reading that's later than all the others. `history` is those others.
+internal fn Timeline.add(edit self, reading: Reading, history: ProofOnly<List<Reading>>) {
+  proved require accounts_for(@unordered(), history)
+  claim accounts_for(@unordered(), history + [reading])
+
+  span = Span.of(reading)
+  spec unmerged = @unordered() + [span]
+  proof adding_keeps_account(@unordered(), history, span, reading)
+
   if @size < @slots.size {
     slot = Slot(@size)
     @slots[slot] = span
     @size += 1
+    prove @unordered() == unmerged
     if slot > 0 { @link_as_newest(slot) }
     return
   }
@@ -48,6 +57,7 @@ internal fn Timeline.add(edit self, span: Span) {
   best = @heap.best()
   if @slots[@newest].merge_loss(span) < best.loss {
     @slots[@newest] = @slots[@newest].merged(span)
+    proof merging_keeps_account(@unordered(), unmerged, @newest, @size, history + [reading])
     @renew_offer_before(@newest)
     return
   }
@@ -56,6 +66,7 @@ internal fn Timeline.add(edit self, span: Span) {
   freed = @links[kept].later
   @slots[kept] = @slots[kept].merged(@slots[freed])
   @slots[freed] = span
+  proof merging_keeps_account(@unordered(), unmerged, kept, freed, history + [reading])
   @renew_offer_before(kept)
   if freed == @newest {
     @renew_offer_before(freed)

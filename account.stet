@@ -1,0 +1,146 @@
+// What it means for some spans to be a true account of some readings, and why each of a log's
+// changes keeps them so. Nothing here is compiled.
+
+import ./span { Span, lone_is_exact, merger_widens }
+import ./units { Period, Reading, Temperature }
+
+internal spec fn true_warmth(readings: [Reading], period: Period, base: Temperature) -> Int {
+  readings.sum(reading => reading.warmth(period, base))
+}
+
+internal spec fn total_least(spans: [Span], period: Period, base: Temperature) -> Int {
+  spans.sum(span => span.least(period, base))
+}
+
+internal spec fn total_most(spans: [Span], period: Period, base: Temperature) -> Int {
+  spans.sum(span => span.most(period, base))
+}
+
+internal spec fn bounds_warmth(spans: [Span], readings: [Reading]) -> Bool {
+  every period: Period {
+    every base: Temperature {
+      total_least(spans, period, base) <= true_warmth(readings, period, base)
+        and true_warmth(readings, period, base) <= total_most(spans, period, base)
+    }
+  }
+}
+
+internal spec fn holds(span: Span, reading: Reading) -> Bool {
+  span.start <= reading.start
+    and reading.end <= span.end
+    and span.low <= reading.temperature <= span.high
+}
+
+internal spec fn holds_each(spans: [Span], readings: [Reading]) -> Bool {
+  every reading in readings {
+    any span in spans { holds(span, reading) }
+  }
+}
+
+internal spec fn adds_up(spans: [Span], readings: [Reading]) -> Bool {
+  spans.sum(span => span.readings) == readings.size
+    and spans.sum(span => span.recorded) == readings.sum(each => each.end - each.start)
+    and spans.sum(span => span.sum)
+      == readings.sum(each => each.temperature.units * (each.end - each.start))
+}
+
+internal spec fn accounts_for(spans: [Span], readings: [Reading]) -> Bool {
+  bounds_warmth(spans, readings) and holds_each(spans, readings) and adds_up(spans, readings)
+}
+
+// The spans are `before` with the two at `kept` and `freed` merged. The last one fills the hole.
+internal spec fn merges(after: [Span], before: [Span], kept: Int, freed: Int) -> Bool {
+  0 <= kept < after.size
+    and 0 <= freed < before.size
+    and after.size == before.size - 1
+    and after[kept].is_merger_of(before[kept], before[freed])
+    and after == before.with_item_at(kept, after[kept]).swap_removed(freed)
+}
+
+internal proof fn adding_keeps_account(
+  spans: [Span],
+  readings: [Reading],
+  span: Span,
+  reading: Reading,
+) {
+  require accounts_for(spans, readings), span.is_just(reading)
+  claim accounts_for(spans + [span], readings + [reading])
+
+  prove every period: Period {
+    every base: Temperature {
+      span.least(period, base) == reading.warmth(period, base)
+        and span.most(period, base) == reading.warmth(period, base)
+    }
+  } by {
+    lone_is_exact(span, reading, period, base)
+  }
+
+  prove bounds_warmth(spans + [span], readings + [reading])
+  prove holds((spans + [span])[spans.size], reading)
+  prove holds_each(spans + [span], readings + [reading])
+}
+
+proof fn merging_widens(
+  after: [Span],
+  before: [Span],
+  kept: Int,
+  freed: Int,
+  period: Period,
+  base: Temperature,
+) {
+  require merges(after, before, kept, freed)
+  claim total_least(after, period, base) <= total_least(before, period, base)
+  claim total_most(after, period, base) >= total_most(before, period, base)
+
+  merger_widens(after[kept], before[kept], before[freed], period, base)
+  merged_sum(after, before, kept, freed, span => span.least(period, base))
+  merged_sum(after, before, kept, freed, span => span.most(period, base))
+}
+
+proof fn merged_sum(after: [Span], before: [Span], kept: Int, freed: Int, f: fn(Span) -> Int) {
+  require merges(after, before, kept, freed)
+  claim after.sum(f) == before.sum(f) - f(before[kept]) - f(before[freed]) + f(after[kept])
+
+  sum_swapped_out(before.with_item_at(kept, after[kept]), freed, f)
+}
+
+proof fn merging_holds(after: [Span], before: [Span], kept: Int, freed: Int, reading: Reading) {
+  require merges(after, before, kept, freed), any span in before { holds(span, reading) }
+  claim any span in after { holds(span, reading) }
+
+  prove every at, span in before {
+    if holds(span, reading) {
+      holds(after[if at == freed { kept } else if at == after.size { freed } else { at }], reading)
+    }
+  }
+}
+
+internal proof fn merging_keeps_account(
+  after: [Span],
+  before: [Span],
+  kept: Int,
+  freed: Int,
+  readings: [Reading],
+) {
+  require merges(after, before, kept, freed), accounts_for(before, readings)
+  claim accounts_for(after, readings)
+
+  prove every period: Period {
+    every base: Temperature {
+      total_least(after, period, base) <= total_least(before, period, base)
+        and total_most(after, period, base) >= total_most(before, period, base)
+    }
+  } by {
+    merging_widens(after, before, kept, freed, period, base)
+  }
+
+  prove every reading in readings {
+    any span in after { holds(span, reading) }
+  } by {
+    merging_holds(after, before, kept, freed, reading)
+  }
+
+  merged_sum(after, before, kept, freed, span => span.readings)
+  merged_sum(after, before, kept, freed, span => span.recorded)
+  merged_sum(after, before, kept, freed, span => span.sum)
+}
