@@ -144,3 +144,11 @@ internal proof fn merging_keeps_account(
   merged_sum(after, before, kept, freed, span => span.recorded)
   merged_sum(after, before, kept, freed, span => span.sum)
 }
+
+// With as many spans as readings, nothing has been merged.
+internal proof fn one_each(spans: [Span]) {
+  claim spans.sum(span => span.readings) >= spans.size
+  claim if spans.sum(span => span.readings) == spans.size { spans.all(span => span.readings == 1) }
+
+  if spans.size > 0 { one_each(spans[..spans.size - 1]) }
+}

@@ -2,7 +2,7 @@
 
 pub module
 
-import ./account { accounts_for }
+import ./account { accounts_for, holds, total_least, total_most, true_warmth }
 import ./span
 import ./timeline { Timeline }
 import ./units { Reading, time_limit }
@@ -43,6 +43,7 @@ pub type CuringLog {
   history: ProofOnly<List<Reading>>,  // Every reading so far. It takes no memory.
 }
   claim accounts_for(@timeline.unordered(), @history)
+  claim @timeline.unordered().size == min(@history.size, @timeline.capacity())
   claim @latest == (@history.last()?.end else -time_limit)
 
   // No second is counted twice, and no reading stands for more than an interval.
@@ -61,6 +62,7 @@ OutOfOrder is Shown {
 // Allocates all the memory that the log will ever use.
 pub fn CuringLog.new(capacity: Capacity, interval: Interval) -> CuringLog {
   claim result.history.size == 0 and result.interval == interval
+  claim result.timeline.capacity() == capacity
 
   CuringLog {
     interval,
@@ -80,7 +82,7 @@ pub fn CuringLog.record(edit self, at: Time, temperature: Temperature) fails Out
     @latest == at and @history == old @history + [Reading { start, end: at, temperature }]
   }
 
-  claim @interval == old @interval
+  claim @interval == old @interval and @timeline.capacity() == (old @timeline).capacity()
   claim never allocates
 
   if at <= @latest { fail OutOfOrder { at, latest: @latest } }
@@ -91,17 +93,42 @@ pub fn CuringLog.record(edit self, at: Time, temperature: Temperature) fails Out
 }
 
 // The spans, from the oldest to the newest.
-pub fn CuringLog.spans(self) -> Spans { @timeline.in_order() }
+pub fn CuringLog.spans(self) -> Spans {
+  claim never allocates
+
+  @timeline.in_order()
+}
 
 // Bounds the degree-hours above `base` during a period. Time below the base, and time without
 // readings, count as nothing.
 pub fn CuringLog.degree_hours(self, period: Period, base: Temperature) -> Bounds {
+  spec truth = true_warmth(@history, period, base)
+  claim 0 <= result.lower.units * 3600 <= truth <= result.upper.units * 3600
+
+  // Time without readings earns no credit.
+  claim if @history.all(reading => reading.end <= period.from or period.to <= reading.start) {
+    result.lower == 0
+  }
+
+  // Until memory has run out, only the rounding separates the bounds.
+  claim if @history.size <= @timeline.capacity() { result.upper.units - result.lower.units <= 1 }
+  claim never allocates
+
+  spans = @timeline.unordered()
   var least = 0, most = 0
-  for each in @timeline.unordered() {
+  for at, each in spans {
+    invariant least == total_least(spans[..at], period, base) and least >= 0
+    invariant most == total_most(spans[..at], period, base)
+    invariant if spans.all(one => one.readings == 1) { least == most }
+
+    proof span.untouched_has_none(each, period, base)
+    proof span.one_reading_has_no_range(each, period, base)
     if not period.touches(each.start, each.end) { continue }
     least += each.least_warmth(period, base)
     most += each.most_warmth(period, base)
   }
+
+  proof account.one_each(spans)
 
   // This is the only rounding, and it's outward.
   Bounds {
@@ -112,14 +139,35 @@ pub fn CuringLog.degree_hours(self, period: Period, base: Temperature) -> Bounds
 
 // Whether it's certain that the period earned `target` degree-hours above `base`.
 pub fn CuringLog.has_reached(self, period: Period, base: Temperature, target: DegreeHours) -> Bool {
+  claim result == (@degree_hours(period, base).lower >= target)
+
+  // Nobody is told to strike the formwork of concrete that hasn't had its warmth.
+  claim if result { true_warmth(@history, period, base) >= target.units * 3600 }
+  claim never allocates
+
   @degree_hours(period, base).lower >= target
 }
 
 // Bounds the temperatures that were read during a period. It's none if the period touches no span,
 // and it says nothing about the temperature in a gap.
 pub fn CuringLog.envelope(self, period: Period) -> Envelope? {
+  claim every reading in @history {
+    if max(reading.start, period.from) < min(reading.end, period.to) {
+      result is some(found) and found.low <= reading.temperature <= found.high
+    }
+  }
+
+  claim never allocates
+
+  spans = @timeline.unordered()
   var envelope: Envelope? = none
-  for each in @timeline.unordered() {
+  for at, each in spans {
+    invariant every done in spans[..at] {
+      if period.touches(done.start, done.end) {
+        envelope is some(found) and found.low <= done.low and done.high <= found.high
+      }
+    }
+
     if not period.touches(each.start, each.end) { continue }
     so_far = envelope else Envelope { low: each.low, high: each.high }
     envelope = Envelope { low: min(so_far.low, each.low), high: max(so_far.high, each.high) }

@@ -15,6 +15,7 @@ pub type Span {
 }
   claim 1 <= @readings <= @recorded <= @end - @start
   claim @low <= @high
+  claim if @readings == 1 { @low == @high and @recorded == @end - @start }
   claim @low.units * @recorded <= @sum <= @high.units * @recorded
 
 internal fn Span.of(reading: Reading) -> Span {

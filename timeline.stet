@@ -33,6 +33,8 @@ internal fn Timeline.new(capacity: Size) -> Timeline {
   }
 }
 
+internal fn Timeline.capacity(self) -> Size { @slots.size }
+
 // Every span, in no particular order.
 internal fn Timeline.unordered(self) -> [Span] { @slots[..@size] }
 
@@ -40,6 +42,7 @@ internal fn Timeline.unordered(self) -> [Span] { @slots[..@size] }
 internal fn Timeline.add(edit self, reading: Reading, history: ProofOnly<List<Reading>>) {
   proved require accounts_for(@unordered(), history)
   claim accounts_for(@unordered(), history + [reading])
+  claim @slots.size == old @slots.size and @size == min(old @size + 1, @slots.size)
 
   span = Span.of(reading)
   spec unmerged = @unordered() + [span]
@@ -103,6 +106,9 @@ internal fn Timeline.in_order(self) -> Spans { Spans { timeline: self, slot: 0, 
 
 pub Spans is Iterator {
   fn next(edit self) -> Span? {
+    claim if result is not none { @remaining < old @remaining }
+    claim never allocates
+
     if @remaining == 0 { return none }
     span = @timeline.slots[@slot]
     @slot = @timeline.links[@slot].later

@@ -66,9 +66,23 @@ internal proof fn lone_is_exact(span: Span, reading: Reading, period: Period, ba
   prove span.ceiling(base) == span.recorded * excess(span.low, base)
 }
 
+internal proof fn one_reading_has_no_range(span: Span, period: Period, base: Temperature) {
+  claim if span.readings == 1 { span.least(period, base) == span.most(period, base) }
+
+  if span.readings == 1 {
+    lone_is_exact(
+      span,
+      Reading { start: span.start, end: span.end, temperature: span.low },
+      period,
+      base,
+    )
+  }
+}
+
 internal proof fn untouched_has_none(span: Span, period: Period, base: Temperature) {
-  require min(span.end, period.to) <= max(span.start, period.from)
-  claim span.least(period, base) == 0 and span.most(period, base) == 0
+  claim if min(span.end, period.to) <= max(span.start, period.from) {
+    span.least(period, base) == 0 and span.most(period, base) == 0
+  }
 
   ceiling_is_in_range(span, base)
 }
@@ -76,6 +90,15 @@ internal proof fn untouched_has_none(span: Span, period: Period, base: Temperatu
 proof fn ceiling_is_in_range(span: Span, base: Temperature) {
   claim span.recorded * excess(span.low, base) <= span.ceiling(base)
   claim span.ceiling(base) <= span.recorded * excess(span.high, base)
+
+  // Without these steps, the search takes several seconds.
+  if span.low < base < span.high {
+    spread = span.high.units - span.low.units
+    heat = span.high.units - base.units
+    over_low = span.sum - span.low.units * span.recorded
+    prove 0 <= over_low * heat <= span.recorded * spread * heat
+    prove span.ceiling(base) * spread <= span.recorded * heat * spread
+  }
 }
 
 internal proof fn merger_widens(both: Span, a: Span, b: Span, period: Period, base: Temperature) {

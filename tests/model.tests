@@ -102,12 +102,16 @@ fn pick_time(edit rng: random.Rng, samples: [Sample]) -> Int {
   [sample.start, sample.end][rng.below(2)] + [0, 0, -1, 1, rng.below(9000)][rng.below(5)]
 }
 
+fn pick_period(edit rng: random.Rng, samples: [Sample]) -> Period {
+  ends = [pick_time(edit rng, samples), pick_time(edit rng, samples)].sorted()
+  Period { from: ends[0], to: ends[1] }
+}
+
 test "after each reading, any period's true warmth and temperatures are in bounds" (seed: u32) {
   var rng = random.new(seed), picks = random.new(Int(seed) + 1)
   run(edit rng, (log, plain) => {
     all = plain.during(all_time)
-    ends = [pick_time(edit picks, all), pick_time(edit picks, all)].sorted()
-    period = Period { from: ends[0], to: ends[1] }
+    period = pick_period(edit picks, all)
     near_a_reading = all[picks.below(all.size)].temperature + picks.below(201) - 100
     base = Degrees.units(near_a_reading.clamp(-100_000, 100_000))
 
@@ -121,6 +125,18 @@ test "after each reading, any period's true warmth and temperatures are in bound
     expect samples.all(sample => {
       envelope is some(it) and it.low.units <= sample.temperature <= it.high.units
     })
+  })
+}
+
+test "the envelope is no wider than the spans that the period touches" (seed: u32) {
+  var rng = random.new(seed), picks = random.new(Int(seed) + 1)
+  run(edit rng, (log, plain) => {
+    period = pick_period(edit picks, plain.during(all_time))
+    spans = plain.groups.map(group => summary(group))
+    touched = spans.filter(span => max(span.start, period.from) < min(span.end, period.to))
+    envelope = log.envelope(period)
+    expect envelope?.low.units == touched.map(span => span.low).min()
+    expect envelope?.high.units == touched.map(span => span.high).max()
   })
 }
 
