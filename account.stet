@@ -74,10 +74,6 @@ internal proof fn adding_keeps_account(
   } by {
     lone_is_exact(span, reading, period, base)
   }
-
-  prove bounds_warmth(spans + [span], readings + [reading])
-  prove holds((spans + [span])[spans.size], reading)
-  prove holds_each(spans + [span], readings + [reading])
 }
 
 proof fn merging_widens(
@@ -104,17 +100,6 @@ proof fn merged_sum(after: [Span], before: [Span], kept: Int, freed: Int, f: fn(
   sum_swapped_out(before.with_item_at(kept, after[kept]), freed, f)
 }
 
-proof fn merging_holds(after: [Span], before: [Span], kept: Int, freed: Int, reading: Reading) {
-  require merges(after, before, kept, freed), any span in before { holds(span, reading) }
-  claim any span in after { holds(span, reading) }
-
-  prove every at, span in before {
-    if holds(span, reading) {
-      holds(after[if at == freed { kept } else if at == after.size { freed } else { at }], reading)
-    }
-  }
-}
-
 internal proof fn merging_keeps_account(
   after: [Span],
   before: [Span],
@@ -132,12 +117,6 @@ internal proof fn merging_keeps_account(
     }
   } by {
     merging_widens(after, before, kept, freed, period, base)
-  }
-
-  prove every reading in readings {
-    any span in after { holds(span, reading) }
-  } by {
-    merging_holds(after, before, kept, freed, reading)
   }
 
   merged_sum(after, before, kept, freed, span => span.readings)

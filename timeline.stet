@@ -52,7 +52,6 @@ internal fn Timeline.add(edit self, reading: Reading, history: ProofOnly<List<Re
     slot = Slot(@size)
     @slots[slot] = span
     @size += 1
-    prove @unordered() == unmerged
     if slot > 0 { @link_as_newest(slot) }
     return
   }

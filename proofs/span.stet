@@ -63,28 +63,16 @@ internal proof fn lone_is_exact(span: Span, reading: Reading, period: Period, ba
 
   prove span.least_inside(period) == span.most_inside(period)
   prove reading.warmth(period, base) == span.most_inside(period) * excess(span.low, base)
-  prove span.ceiling(base) == span.recorded * excess(span.low, base)
 }
 
 internal proof fn one_reading_has_no_range(span: Span, period: Period, base: Temperature) {
   claim if span.readings == 1 { span.least(period, base) == span.most(period, base) }
-
-  if span.readings == 1 {
-    lone_is_exact(
-      span,
-      Reading { start: span.start, end: span.end, temperature: span.low },
-      period,
-      base,
-    )
-  }
 }
 
 internal proof fn untouched_has_none(span: Span, period: Period, base: Temperature) {
   claim if min(span.end, period.to) <= max(span.start, period.from) {
     span.least(period, base) == 0 and span.most(period, base) == 0
   }
-
-  ceiling_is_in_range(span, base)
 }
 
 proof fn ceiling_is_in_range(span: Span, base: Temperature) {
@@ -148,7 +136,6 @@ proof fn under_wider_chord(span: Span, low: Int, high: Int, base: Temperature) {
   if span.low < base < span.high {
     (l, h, b) = (span.low.units, span.high.units, base.units)
     over_low = span.sum - l * span.recorded
-    prove span.ceiling(base) * (h - l) <= over_low * (h - b)
     prove (h - b) * (high - low) <= (h - low) * (high - b)
     prove over_low * (h - low) <= (span.sum - low * span.recorded) * (h - l)
     prove span.ceiling(base) * (h - l) * (high - low) <= over_low * (h - b) * (high - low)
