@@ -2,14 +2,13 @@
 
 pub module
 
-import ./account { accounts_for, holds, total_least, total_most, true_warmth }
+import ./account { accounts_for, total_least, total_most, true_warmth }
 import ./span
 import ./timeline { Timeline }
 import ./units { Reading, time_limit }
 
-pub type Seconds = units.Seconds
-
 pub type Time = units.Time
+pub type Seconds = units.Seconds
 pub type Degrees = units.Degrees
 pub type Temperature = units.Temperature
 pub type Period = units.Period
@@ -20,7 +19,7 @@ pub type Spans = timeline.Spans
 pub type Capacity = Int where 1 <= it <= 1 << 32
 
 // The seconds from one of the logger's readings to the next.
-pub type Interval = units.Seconds where it >= 1
+pub type Interval = Seconds where it >= 1
 
 // Degrees above a base, times hours.
 pub type DegreeHours = Decimal(2)

@@ -1,4 +1,3 @@
-import arrays
 import ./units { Degrees }
 
 fn lone(start: Time, end: Time, temperature: Temperature) -> Span {
@@ -67,10 +66,10 @@ test "the longest and widest span's warmth doesn't overflow" {
 }
 
 // Five seconds, of which each has no reading or one of 0.00 to 0.03 degrees.
-type History = [Int?; 5]
+type History = List<Int?>
 
 fn every_history() -> List<History> {
-  List.filled_by(5.pow(5), code => arrays.filled_by(second => {
+  List.filled_by(5.pow(5), code => List.filled_by(5, second => {
     digit = code / 5.pow(second) % 5
     if digit == 4 { none } else { some(digit) }
   }))

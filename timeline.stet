@@ -56,6 +56,8 @@ internal fn Timeline.add(edit self, reading: Reading, history: ProofOnly<List<Re
     return
   }
 
+  // The heap has every pair but the newest span and this one, which is the youngest and so loses a
+  // tie.
   best = @heap.best()
   if @slots[@newest].merge_loss(span) < best.loss {
     @slots[@newest] = @slots[@newest].merged(span)
@@ -64,6 +66,7 @@ internal fn Timeline.add(edit self, reading: Reading, history: ProofOnly<List<Re
     return
   }
 
+  // Two older spans merge, and the offers on either side of them are renewed.
   kept = best.slot
   freed = @links[kept].later
   @slots[kept] = @slots[kept].merged(@slots[freed])
