@@ -120,3 +120,10 @@ test "a daily swing doesn't let one span swallow the later days" {
 
   expect log.spans().all(each => each.recorded <= 12 * 3600)
 }
+
+test "a period from outside is checked" {
+  expect Period.of(5, 5) == Period { from: 5, to: 5 }
+  expect Period.of(-(1 << 40), 1 << 40) == all_time
+  expect Period.of(6, 5) is none
+  expect Period.of(0, (1 << 40) + 1) is none and Period.of(Int.min_value(), 0) is none
+}

@@ -21,6 +21,12 @@ pub data Reading { start: Time, end: Time, temperature: Temperature } where star
 // The time from `from` up to `to`, which includes the first and not the second.
 pub data Period { from: Time, to: Time } where from <= to
 
+// For times from outside. It's none if either is out of range, or if `to` is before `from`.
+pub fn Period.of(from: Int, to: Int) -> Period? {
+  if to < from { return none }
+  Period { from: try Time.of(from), to: try Time.of(to) }
+}
+
 // The seconds that this period shares with the time from `start` up to `end`.
 internal fn Period.overlap(self, start: Time, end: Time) -> Seconds {
   max(0, min(@to, end) - max(@from, start))
