@@ -24,3 +24,9 @@
 ## Other rules
 - The incoming reading and the newest span count as a neighboring pair.
 - Of pairs that lose equally, the oldest merges.
+- A reading whose clock has leapt ahead earns one interval like any other, and then readings with
+  earlier times are refused. The log can't tell such a leap from a long outage.
+- A new log counts its last reading as taken at -2^40, so a reading at that very second is refused.
+- A period that lies in a gap inside a merged span gets that span's envelope, and may get an upper
+  bound above zero, since the span has forgotten where its gaps were.
+- A target of zero or less is always reached, even with no readings.
