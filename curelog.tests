@@ -41,7 +41,11 @@ test "a repeated or earlier reading is refused, and changes nothing" {
   var log = hourly(2, [10, 20])
   at = each(7200, 7199, -5)
   expect log.record(at, 90) fails OutOfOrder { at: _, latest: 7200 }
-  expect log.timeline == hourly(2, [10, 20]).timeline and log.latest == 7200
+  expect log.spans().list() == hourly(2, [10, 20]).spans().list() and log.latest == 7200
+
+  // The heap and the links only show in what merges next.
+  log.record(3 * 3600, 40)
+  expect log.spans().list() == hourly(2, [10, 20, 40]).spans().list()
   expect "{OutOfOrder { at: 1, latest: 2 }}" == "a reading at 1 isn't later than the last one, at 2"
 }
 
