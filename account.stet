@@ -1,6 +1,7 @@
 // What it means for some spans to be a true account of some readings, and why each of a log's
 // changes keeps them so. Nothing here is compiled.
 
+import ./merging { is_fitted, merges }
 import ./span { Span, lone_is_exact, merger_widens }
 import ./units { Period, Reading, Temperature }
 
@@ -48,15 +49,6 @@ internal spec fn accounts_for(spans: [Span], readings: [Reading]) -> Bool {
   bounds_warmth(spans, readings) and holds_each(spans, readings) and adds_up(spans, readings)
 }
 
-// The spans are `before` with the two at `kept` and `freed` merged. The last one fills the hole.
-internal spec fn merges(after: [Span], before: [Span], kept: Int, freed: Int) -> Bool {
-  0 <= kept < after.size
-    and 0 <= freed < before.size
-    and after.size == before.size - 1
-    and after[kept].is_merger_of(before[kept], before[freed])
-    and after == before.with_item_at(kept, after[kept]).swap_removed(freed)
-}
-
 internal proof fn adding_keeps_account(
   spans: [Span],
   readings: [Reading],
@@ -76,38 +68,25 @@ internal proof fn adding_keeps_account(
   }
 }
 
-proof fn merging_widens(
-  after: [Span],
-  before: [Span],
-  kept: Int,
-  freed: Int,
-  period: Period,
-  base: Temperature,
-) {
-  require merges(after, before, kept, freed)
+proof fn merging_widens(after: [Span], before: [Span], at: Int, period: Period, base: Temperature) {
+  require merges(after, before, at)
   claim total_least(after, period, base) <= total_least(before, period, base)
   claim total_most(after, period, base) >= total_most(before, period, base)
 
-  merger_widens(after[kept], before[kept], before[freed], period, base)
-  merged_sum(after, before, kept, freed, span => span.least(period, base))
-  merged_sum(after, before, kept, freed, span => span.most(period, base))
+  merger_widens(after[at], before[at], before[at + 1], period, base)
+  merged_sum(after, before, at, span => span.least(period, base))
+  merged_sum(after, before, at, span => span.most(period, base))
 }
 
-proof fn merged_sum(after: [Span], before: [Span], kept: Int, freed: Int, f: fn(Span) -> Int) {
-  require merges(after, before, kept, freed)
-  claim after.sum(f) == before.sum(f) - f(before[kept]) - f(before[freed]) + f(after[kept])
+proof fn merged_sum(after: [Span], before: [Span], at: Int, f: fn(Span) -> Int) {
+  require merges(after, before, at)
+  claim after.sum(f) == before.sum(f) - f(before[at]) - f(before[at + 1]) + f(after[at])
 
-  sum_swapped_out(before.with_item_at(kept, after[kept]), freed, f)
+  sum_without(before.with_item_at(at, after[at]), at + 1, f)
 }
 
-internal proof fn merging_keeps_account(
-  after: [Span],
-  before: [Span],
-  kept: Int,
-  freed: Int,
-  readings: [Reading],
-) {
-  require merges(after, before, kept, freed), accounts_for(before, readings)
+proof fn merging_keeps_account(after: [Span], before: [Span], at: Int, readings: [Reading]) {
+  require merges(after, before, at), accounts_for(before, readings)
   claim accounts_for(after, readings)
 
   prove every period: Period {
@@ -116,12 +95,26 @@ internal proof fn merging_keeps_account(
         and total_most(after, period, base) >= total_most(before, period, base)
     }
   } by {
-    merging_widens(after, before, kept, freed, period, base)
+    merging_widens(after, before, at, period, base)
   }
 
-  merged_sum(after, before, kept, freed, span => span.readings)
-  merged_sum(after, before, kept, freed, span => span.recorded)
-  merged_sum(after, before, kept, freed, span => span.sum)
+  merged_sum(after, before, at, span => span.readings)
+  merged_sum(after, before, at, span => span.recorded)
+  merged_sum(after, before, at, span => span.sum)
+}
+
+internal proof fn fitting_keeps_account(
+  after: [Span],
+  before: [Span],
+  capacity: Int,
+  readings: [Reading],
+) {
+  require is_fitted(after, before, capacity), accounts_for(before, readings)
+  claim accounts_for(after, readings)
+
+  if range_list(0, capacity).first_where(at => merges(after, before, at)) is some(at) {
+    merging_keeps_account(after, before, at, readings)
+  }
 }
 
 // With as many spans as readings, nothing has been merged.

@@ -40,6 +40,13 @@ internal fn Chain.new(capacity: Size) -> Chain {
 
 internal fn Chain.capacity(self) -> Size { @links.size }
 
+// How many slots come before this one.
+internal spec fn Chain.place_of(self, slot: Slot) -> Int {
+  claim if slot < @size { 0 <= result < @size and @order[result] == slot }
+
+  @order.find(slot) else 0
+}
+
 internal fn Chain.earlier(self, slot: Slot) -> Slot {
   require slot < @capacity()
 
@@ -73,7 +80,7 @@ internal fn Chain.move_to_end(edit self, slot: Slot) {
 
   claim @size == old @size and @capacity() == (old self).capacity()
 
-  spec at = @order.find(slot) else 0
+  spec at = @place_of(slot)
   prove 0 < at < @size and @order[at] == slot
   if slot == @last { return }
   Links { earlier, later } = @links[slot]

@@ -3,6 +3,7 @@
 pub module
 
 import ./account { accounts_for, total_least, total_most, true_warmth }
+import ./merging { is_fitted }
 import ./span
 import ./timeline { Timeline }
 import ./units { Reading, time_limit }
@@ -41,8 +42,9 @@ pub type CuringLog {
   timeline: Timeline,
   history: ProofOnly<List<Reading>>,  // Every reading so far. It takes no memory.
 }
-  claim accounts_for(@timeline.unordered(), @history)
-  claim @timeline.unordered().size == min(@history.size, @timeline.capacity())
+  claim accounts_for(@timeline.spans, @history)
+  claim @timeline.spans.size == min(@history.size, @timeline.capacity())
+  claim @latest == (@timeline.spans.last()?.end else -time_limit)
   claim @latest == (@history.last()?.end else -time_limit)
 
   // No second is counted twice, and no reading stands for more than an interval.
@@ -81,13 +83,25 @@ pub fn CuringLog.record(edit self, at: Time, temperature: Temperature) fails Out
     @latest == at and @history == old @history + [Reading { start, end: at, temperature }]
   }
 
+  // The reading gets a span of its own. If that's one too many, the pair that loses the least
+  // merges.
+  claim if succeeds {
+    newest = Span.of(@history[@history.size - 1])
+    is_fitted(@timeline.spans, old @timeline.spans + [newest], @timeline.capacity())
+  }
+
   claim @interval == old @interval and @timeline.capacity() == (old @timeline).capacity()
   claim never allocates
 
   if at <= @latest { fail OutOfOrder { at, latest: @latest } }
   reading = Reading { start: max(@latest, at - @interval), end: at, temperature }
-  @timeline.add(reading, @history)
+  newest = Span.of(reading)
+  spec unfitted = @timeline.spans + [newest]
+  proof account.adding_keeps_account(@timeline.spans, @history, newest, reading)
+  prove every each in @timeline.spans { each.end <= @latest }
+  @timeline.add(newest)
   @history = proof_only(@history + [reading])
+  proof account.fitting_keeps_account(@timeline.spans, unfitted, @timeline.capacity(), @history)
   @latest = at
 }
 
@@ -127,7 +141,9 @@ pub fn CuringLog.degree_hours(self, period: Period, base: Temperature) -> Bounds
     most += each.most_warmth(period, base)
   }
 
-  proof account.one_each(spans)
+  proof account.one_each(@timeline.spans)
+  proof permutation_sum(spans, @timeline.spans, each => each.least(period, base))
+  proof permutation_sum(spans, @timeline.spans, each => each.most(period, base))
 
   // This is the only rounding, and it's outward.
   Bounds {

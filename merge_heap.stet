@@ -14,7 +14,7 @@ internal type Slot = u32
 internal data Offer { loss: Int, start: Int, slot: Slot }
 
 // The loss for a slot that has nothing to merge with. It's more than any real one.
-const no_merger = Int.max_value()
+internal const no_merger = Int.max_value()
 
 internal type MergeHeap {
   offers: List<Offer>,

@@ -1,5 +1,6 @@
 // A span sums up a run of consecutive readings in a fixed amount of memory.
 
+import ./merging { loss }
 import ./units { Period, Reading, Seconds, Temperature, Time }
 
 part proofs/span
@@ -19,6 +20,8 @@ pub type Span {
   claim @low.units * @recorded <= @sum <= @high.units * @recorded
 
 internal fn Span.of(reading: Reading) -> Span {
+  claim result.is_just(reading)
+
   recorded = reading.end - reading.start
   Span {
     start: reading.start,
@@ -33,6 +36,7 @@ internal fn Span.of(reading: Reading) -> Span {
 
 internal fn Span.merged(self, later: Span) -> Span {
   require @end <= later.start
+  claim result.is_merger_of(self, later)
 
   Span {
     start: @start,
@@ -60,6 +64,9 @@ const gap_weight = 30_00
 // once as wide as the daily swing would be the cheapest home for every later reading, and would
 // swallow weeks of them while older spans kept their detail.
 internal fn Span.merge_loss(self, later: Span) -> Int {
+  require @end <= later.start
+  claim result == loss(self, later)
+
   both = @merged(later)
   spread = both.high.units - both.low.units
   spread * both.recorded + gap_weight * min(both.unrecorded(), both.recorded)
