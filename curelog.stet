@@ -3,7 +3,7 @@
 pub module
 
 import ./account { accounts_for, total_least, total_most, true_warmth }
-import ./merging { is_fitted }
+import ./merging { is_fitted, is_in_order }
 import ./span
 import ./timeline { Timeline }
 import ./units { Reading, time_limit }
@@ -107,6 +107,8 @@ pub fn CuringLog.record(edit self, at: Time, temperature: Temperature) fails Out
 
 // The spans, from the oldest to the newest.
 pub fn CuringLog.spans(self) -> Spans {
+  // It gives each stored span once, and no two of them share a second.
+  claim result.remaining() == @timeline.spans and is_in_order(result.remaining())
   claim never allocates
 
   @timeline.in_order()

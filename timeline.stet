@@ -146,21 +146,34 @@ fn renew_offer_before(edit heap: MergeHeap, slots: [Span], chain: Chain, later: 
 }
 
 // Goes through the spans from the oldest to the newest, without allocating.
-pub type Spans { timeline: read Timeline, slot: Slot, remaining: Size }
+pub type Spans { timeline: read Timeline, slot: Slot, left: Size }
+  claim @left <= @timeline.spans.size
+  claim @left == 0 or @slot == @timeline.chain.order[@timeline.spans.size - @left]
+
+// The spans that are still to come.
+pub spec fn Spans.remaining(self) -> [Span] { @timeline.spans[@timeline.spans.size - @left..] }
 
 internal fn Timeline.in_order(self) -> Spans {
-  Spans { timeline: self, slot: 0, remaining: @chain.size }
+  claim result.remaining() == @spans
+
+  Spans { timeline: self, slot: 0, left: @chain.size }
 }
 
 pub Spans is Iterator {
   fn next(edit self) -> Span? {
-    claim if result is not none { @remaining < old @remaining }
+    claim if result is some(span) {
+      (old self).remaining() == [span] + @remaining()
+    } else {
+      (old self).remaining().size == 0 and @remaining().size == 0
+    }
+
+    claim if result is not none { @left < old @left }
     claim never allocates
 
-    if @remaining == 0 { return none }
+    if @left == 0 { return none }
     span = @timeline.slots[@slot]
     @slot = @timeline.chain.later(@slot)
-    @remaining -= 1
+    @left -= 1
     span
   }
 }
