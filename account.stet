@@ -1,9 +1,9 @@
 // What it means for some spans to be a true account of some readings, and why each of a log's
 // changes keeps them so. Nothing here is compiled.
 
-import ./merging { is_fitted, merges }
+import ./merging { is_fitted, is_in_order, merges }
 import ./span { Span, lone_is_exact, merger_widens }
-import ./units { Period, Reading, Temperature }
+import ./units { Period, Reading, Temperature, time_limit }
 
 internal spec fn true_warmth(readings: [Reading], period: Period, base: Temperature) -> Int {
   readings.sum(reading => reading.warmth(period, base))
@@ -16,6 +16,8 @@ internal spec fn total_least(spans: [Span], period: Period, base: Temperature) -
 internal spec fn total_most(spans: [Span], period: Period, base: Temperature) -> Int {
   spans.sum(span => span.most(period, base))
 }
+
+internal spec fn total_recorded(spans: [Span]) -> Int { spans.sum(span => span.recorded) }
 
 internal spec fn bounds_warmth(spans: [Span], readings: [Reading]) -> Bool {
   every period: Period {
@@ -123,4 +125,11 @@ internal proof fn one_each(spans: [Span]) {
   claim if spans.sum(span => span.readings) == spans.size { spans.all(span => span.readings == 1) }
 
   if spans.size > 0 { one_each(spans[..spans.size - 1]) }
+}
+
+internal proof fn recorded_is_limited(spans: [Span]) {
+  require is_in_order(spans)
+  claim total_recorded(spans) <= (spans.last()?.end else -time_limit) + time_limit
+
+  if spans.size > 0 { recorded_is_limited(spans[..spans.size - 1]) }
 }

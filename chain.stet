@@ -2,8 +2,6 @@
 //
 // Slots come into use from 0 upward, so there are no holes, and slot 0 always stays first.
 
-must not panic
-
 import ./merge_heap { Slot }
 
 // The first slot's `earlier` and the last one's `later` mean nothing.

@@ -2,7 +2,10 @@
 
 pub module
 
-import ./account { accounts_for, total_least, total_most, true_warmth }
+// A panic would lose a log that can't be taken again. This covers every module of the package.
+must not panic
+
+import ./account { accounts_for, total_least, total_most, total_recorded, true_warmth }
 import ./merging { is_fitted, is_in_order }
 import ./span
 import ./timeline { Timeline }
@@ -92,6 +95,7 @@ pub fn CuringLog.record(edit self, at: Time, temperature: Temperature) fails Out
 
   claim @interval == old @interval and @timeline.capacity() == (old @timeline).capacity()
   claim never allocates
+  claim terminates
 
   if at <= @latest { fail OutOfOrder { at, latest: @latest } }
   reading = Reading { start: max(@latest, at - @interval), end: at, temperature }
@@ -128,14 +132,22 @@ pub fn CuringLog.degree_hours(self, period: Period, base: Temperature) -> Bounds
   // Until memory has run out, only the rounding separates the bounds.
   claim if @history.size <= @timeline.capacity() { result.upper.units - result.lower.units <= 1 }
   claim never allocates
+  claim terminates
 
   spans = @timeline.unordered()
+
+  // The totals can't overflow, since spans that don't overlap have only so much time between them.
+  proof account.recorded_is_limited(@timeline.spans)
+  proof permutation_sum(spans, @timeline.spans, each => each.recorded)
   var least = 0, most = 0
   for at, each in spans {
     invariant least == total_least(spans[..at], period, base) and least >= 0
     invariant most == total_most(spans[..at], period, base)
     invariant if spans.all(one => one.readings == 1) { least == most }
+    invariant max(least, most) <= 2000_00 * total_recorded(spans[..at]) and most >= 0
 
+    prove total_recorded(spans[..at]) + each.recorded <= total_recorded(spans)
+    proof span.warmth_is_in_range(each, period, base)
     proof span.untouched_has_none(each, period, base)
     proof span.one_reading_has_no_range(each, period, base)
     if not period.touches(each.start, each.end) { continue }
@@ -161,6 +173,7 @@ pub fn CuringLog.has_reached(self, period: Period, base: Temperature, target: De
   // Nobody is told to strike the formwork of concrete that hasn't had its warmth.
   claim if result { true_warmth(@history, period, base) >= target.units * 3600 }
   claim never allocates
+  claim terminates
 
   @degree_hours(period, base).lower >= target
 }
@@ -175,6 +188,7 @@ pub fn CuringLog.envelope(self, period: Period) -> Envelope? {
   }
 
   claim never allocates
+  claim terminates
 
   spans = @timeline.unordered()
   var envelope: Envelope? = none

@@ -3,8 +3,6 @@
 // Std's Heap can't change an entry that's already in it, and each merger changes its neighbors'
 // losses. This one has an entry for every slot from the start, so it never grows or shrinks.
 
-must not panic
-
 part proofs/merge_heap
 
 // Where a span is stored.

@@ -23,6 +23,9 @@ pub data Period { from: Time, to: Time } where from <= to
 
 // For times from outside. It's none if either is out of range, or if `to` is before `from`.
 pub fn Period.of(from: Int, to: Int) -> Period? {
+  claim (result is not none) == (-time_limit <= from <= to <= time_limit)
+  claim if result is some(period) { period.from == from and period.to == to }
+
   if to < from { return none }
   Period { from: try Time.of(from), to: try Time.of(to) }
 }

@@ -75,6 +75,13 @@ internal proof fn untouched_has_none(span: Span, period: Period, base: Temperatu
   }
 }
 
+internal proof fn warmth_is_in_range(span: Span, period: Period, base: Temperature) {
+  claim 0 <= span.least(period, base) <= 2000_00 * span.recorded
+  claim 0 <= span.most(period, base) <= 2000_00 * span.recorded
+
+  ceiling_is_in_range(span, base)
+}
+
 proof fn ceiling_is_in_range(span: Span, base: Temperature) {
   claim span.recorded * excess(span.low, base) <= span.ceiling(base)
   claim span.ceiling(base) <= span.recorded * excess(span.high, base)
