@@ -2,6 +2,7 @@
 // changes keeps them so. Nothing here is compiled.
 
 import ./merging { is_fitted, is_in_order, merges }
+import ./runs { adding_divides, divides, merging_divides }
 import ./span { Span, lone_is_exact, merger_widens }
 import ./units { Period, Reading, Temperature, time_limit }
 
@@ -48,7 +49,10 @@ internal spec fn adds_up(spans: [Span], readings: [Reading]) -> Bool {
 }
 
 internal spec fn accounts_for(spans: [Span], readings: [Reading]) -> Bool {
-  bounds_warmth(spans, readings) and holds_each(spans, readings) and adds_up(spans, readings)
+  bounds_warmth(spans, readings)
+    and holds_each(spans, readings)
+    and adds_up(spans, readings)
+    and divides(spans, readings)
 }
 
 internal proof fn adding_keeps_account(
@@ -68,6 +72,8 @@ internal proof fn adding_keeps_account(
   } by {
     lone_is_exact(span, reading, period, base)
   }
+
+  adding_divides(spans, readings, span, reading)
 }
 
 proof fn merging_widens(after: [Span], before: [Span], at: Int, period: Period, base: Temperature) {
@@ -103,6 +109,7 @@ proof fn merging_keeps_account(after: [Span], before: [Span], at: Int, readings:
   merged_sum(after, before, at, span => span.readings)
   merged_sum(after, before, at, span => span.recorded)
   merged_sum(after, before, at, span => span.sum)
+  merging_divides(after, before, at, readings)
 }
 
 internal proof fn fitting_keeps_account(
@@ -132,4 +139,11 @@ internal proof fn recorded_is_limited(spans: [Span]) {
   claim total_recorded(spans) <= (spans.last()?.end else -time_limit) + time_limit
 
   if spans.size > 0 { recorded_is_limited(spans[..spans.size - 1]) }
+}
+
+internal proof fn in_exactly_one(spans: [Span], reading: Reading) {
+  require is_in_order(spans), any span in spans { holds(span, reading) }
+  claim spans.count(span => span.start < reading.end and reading.start < span.end) == 1
+
+  if not holds(spans[spans.size - 1], reading) { in_exactly_one(spans[..spans.size - 1], reading) }
 }

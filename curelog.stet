@@ -7,6 +7,7 @@ must not panic
 
 import ./account { accounts_for, total_least, total_most, total_recorded, true_warmth }
 import ./merging { is_fitted, is_in_order }
+import ./runs { divides }
 import ./span
 import ./timeline { Timeline }
 import ./units { Reading, time_limit }
@@ -113,6 +114,15 @@ pub fn CuringLog.record(edit self, at: Time, temperature: Temperature) fails Out
 pub fn CuringLog.spans(self) -> Spans {
   // It gives each stored span once, and no two of them share a second.
   claim result.remaining() == @timeline.spans and is_in_order(result.remaining())
+
+  // Each sums up its own run of the readings, and every reading's time is in exactly one.
+  claim divides(result.remaining(), @history)
+  claim every reading in @history {
+    result.remaining().count(each => each.start < reading.end and reading.start < each.end) == 1
+  } by {
+    account.in_exactly_one(@timeline.spans, reading)
+  }
+
   claim never allocates
 
   @timeline.in_order()

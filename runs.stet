@@ -1,0 +1,62 @@
+// What it means for spans to divide up the readings, each being the exact summary of its own run of
+// them. Nothing here is compiled.
+
+import ./merging { merges }
+import ./span { Span }
+import ./units { Reading }
+
+// Every field of the span is what these readings make it.
+internal spec fn sums_up(span: Span, run: [Reading]) -> Bool {
+  span.readings == run.size
+    and span.start == run[0].start
+    and span.end == run[run.size - 1].end
+    and span.recorded == run.sum(each => each.end - each.start)
+    and span.sum == run.sum(each => each.temperature.units * (each.end - each.start))
+    and run.all(each => span.low <= each.temperature <= span.high)
+    and run.any(each => each.temperature == span.low)
+    and run.any(each => each.temperature == span.high)
+}
+
+// The last span sums up the last few readings, and so on back, with no reading left over.
+internal spec fn divides(spans: [Span], readings: [Reading]) -> Bool {
+  last = spans.last() else return readings.size == 0
+  cut = readings.size - last.readings
+  cut >= 0 and sums_up(last, readings[cut..]) and divides(spans[..spans.size - 1], readings[..cut])
+}
+
+internal proof fn adding_divides(spans: [Span], readings: [Reading], span: Span, reading: Reading) {
+  require divides(spans, readings), span.is_just(reading)
+  claim divides(spans + [span], readings + [reading])
+
+  prove sums_up(span, [reading])
+  prove (spans + [span])[..spans.size] == spans
+  prove (readings + [reading])[..readings.size] == readings
+  prove (readings + [reading])[readings.size..] == [reading]
+}
+
+internal proof fn merging_divides(after: [Span], before: [Span], at: Int, readings: [Reading]) {
+  require merges(after, before, at), divides(before, readings)
+  claim divides(after, readings)
+
+  last = before[before.size - 1]
+  cut = readings.size - last.readings
+  prove cut >= 0 and divides(before[..before.size - 1], readings[..cut])
+  if at < after.size - 1 {
+    prove merges(after[..after.size - 1], before[..before.size - 1], at)
+    prove after[after.size - 1] == last
+    merging_divides(after[..after.size - 1], before[..before.size - 1], at, readings[..cut])
+  } else {
+    first = cut - before[at].readings
+    prove first >= 0 and sums_up(before[at], readings[..cut][first..])
+    prove divides(before[..before.size - 1][..at], readings[..cut][..first])
+    prove after[..at] == before[..before.size - 1][..at]
+      and readings[..first] == readings[..cut][..first]
+    prove readings[first..] == readings[..cut][first..] + readings[cut..]
+    merger_sums_up(after[at], before[at], last, readings[..cut][first..], readings[cut..])
+  }
+}
+
+proof fn merger_sums_up(both: Span, a: Span, b: Span, a_run: [Reading], b_run: [Reading]) {
+  require both.is_merger_of(a, b), sums_up(a, a_run), sums_up(b, b_run)
+  claim sums_up(both, a_run + b_run)
+}
