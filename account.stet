@@ -2,8 +2,10 @@
 // changes keeps them so. Nothing here is compiled.
 
 import ./merging { is_fitted, is_in_order, merges }
-import ./runs { adding_divides, divides, merging_divides }
-import ./span { Span, lone_is_exact, merger_widens }
+import ./runs {
+  adding_divides, divides, holds, is_drawn_from, merging_divides, spans_are_drawn_from,
+}
+import ./span { Span, bounds_are_within_doubt, lone_is_exact, merger_widens }
 import ./units { Period, Reading, Temperature, time_limit }
 
 internal spec fn true_warmth(readings: [Reading], period: Period, base: Temperature) -> Int {
@@ -18,6 +20,10 @@ internal spec fn total_most(spans: [Span], period: Period, base: Temperature) ->
   spans.sum(span => span.most(period, base))
 }
 
+internal spec fn total_doubt(spans: [Span], period: Period, base: Temperature) -> Int {
+  spans.sum(span => span.doubt(period, base))
+}
+
 internal spec fn total_recorded(spans: [Span]) -> Int { spans.sum(span => span.recorded) }
 
 internal spec fn bounds_warmth(spans: [Span], readings: [Reading]) -> Bool {
@@ -27,12 +33,6 @@ internal spec fn bounds_warmth(spans: [Span], readings: [Reading]) -> Bool {
         and true_warmth(readings, period, base) <= total_most(spans, period, base)
     }
   }
-}
-
-internal spec fn holds(span: Span, reading: Reading) -> Bool {
-  span.start <= reading.start
-    and reading.end <= span.end
-    and span.low <= reading.temperature <= span.high
 }
 
 internal spec fn holds_each(spans: [Span], readings: [Reading]) -> Bool {
@@ -146,4 +146,38 @@ internal proof fn in_exactly_one(spans: [Span], reading: Reading) {
   claim spans.count(span => span.start < reading.end and reading.start < span.end) == 1
 
   if not holds(spans[spans.size - 1], reading) { in_exactly_one(spans[..spans.size - 1], reading) }
+}
+
+internal proof fn totals_are_within_doubt(spans: [Span], period: Period, base: Temperature) {
+  claim total_most(spans, period, base) - total_least(spans, period, base)
+    <= total_doubt(spans, period, base)
+
+  if spans.last() is some(last) {
+    bounds_are_within_doubt(last, period, base)
+    totals_are_within_doubt(spans[..spans.size - 1], period, base)
+  }
+}
+
+// Every reading is wholly in the period, and none is below the base.
+internal spec fn all_count_in_full(readings: [Reading], period: Period, base: Temperature) -> Bool {
+  every each in readings {
+    period.from <= each.start and each.end <= period.to and base <= each.temperature
+  }
+}
+
+internal proof fn no_doubt_in_full(
+  spans: [Span],
+  readings: [Reading],
+  period: Period,
+  base: Temperature,
+) {
+  require divides(spans, readings)
+  claim if all_count_in_full(readings, period, base) { total_doubt(spans, period, base) == 0 }
+
+  spans_are_drawn_from(spans, readings)
+  if all_count_in_full(readings, period, base) {
+    prove every span in spans { span.doubt(period, base) == 0 } by {
+      prove is_drawn_from(span, readings)
+    }
+  }
 }

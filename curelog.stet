@@ -5,7 +5,10 @@ pub module
 // A panic would lose a log that can't be taken again. This covers every module of the package.
 must not panic
 
-import ./account { accounts_for, total_least, total_most, total_recorded, true_warmth }
+import ./account {
+  accounts_for, all_count_in_full, total_doubt, total_least, total_most, total_recorded,
+  true_warmth,
+}
 import ./merging { is_fitted, is_in_order }
 import ./runs { divides }
 import ./span
@@ -141,6 +144,21 @@ pub fn CuringLog.degree_hours(self, period: Period, base: Temperature) -> Bounds
 
   // Until memory has run out, only the rounding separates the bounds.
   claim if @history.size <= @timeline.capacity() { result.upper.units - result.lower.units <= 1 }
+
+  // However much has merged, that's also so of the whole history, above a base that it never fell
+  // below.
+  claim if all_count_in_full(@history, period, base) {
+    result.upper.units - result.lower.units <= 1
+  }
+
+  // Otherwise each bound misses the truth only by what the spans have forgotten, and the rounding.
+  spec doubt = total_doubt(@timeline.spans, period, base)
+  claim truth - doubt < (result.lower.units + 1) * 3600
+  claim (result.upper.units - 1) * 3600 < truth + doubt
+
+  // The bounds are those of the spans, added up and then rounded once.
+  claim result.lower.units == total_least(@timeline.spans, period, base).floor_div(3600)
+  claim result.upper.units == total_most(@timeline.spans, period, base).ceil_div(3600)
   claim never allocates
   claim terminates
 
@@ -168,6 +186,8 @@ pub fn CuringLog.degree_hours(self, period: Period, base: Temperature) -> Bounds
   proof account.one_each(@timeline.spans)
   proof permutation_sum(spans, @timeline.spans, each => each.least(period, base))
   proof permutation_sum(spans, @timeline.spans, each => each.most(period, base))
+  proof account.totals_are_within_doubt(@timeline.spans, period, base)
+  proof account.no_doubt_in_full(@timeline.spans, @history, period, base)
 
   // This is the only rounding, and it's outward.
   Bounds {
@@ -182,6 +202,11 @@ pub fn CuringLog.has_reached(self, period: Period, base: Temperature, target: De
 
   // Nobody is told to strike the formwork of concrete that hasn't had its warmth.
   claim if result { true_warmth(@history, period, base) >= target.units * 3600 }
+
+  // Nor is anybody kept waiting once the warmth is past the target by what the spans have
+  // forgotten.
+  spec certain = true_warmth(@history, period, base) - total_doubt(@timeline.spans, period, base)
+  claim if certain >= target.units * 3600 { result }
   claim never allocates
   claim terminates
 

@@ -5,6 +5,12 @@ import ./merging { merges }
 import ./span { Span }
 import ./units { Reading }
 
+internal spec fn holds(span: Span, reading: Reading) -> Bool {
+  span.start <= reading.start
+    and reading.end <= span.end
+    and span.low <= reading.temperature <= span.high
+}
+
 // Every field of the span is what these readings make it.
 internal spec fn sums_up(span: Span, run: [Reading]) -> Bool {
   span.readings == run.size
@@ -12,7 +18,7 @@ internal spec fn sums_up(span: Span, run: [Reading]) -> Bool {
     and span.end == run[run.size - 1].end
     and span.recorded == run.sum(each => each.end - each.start)
     and span.sum == run.sum(each => each.temperature.units * (each.end - each.start))
-    and run.all(each => span.low <= each.temperature <= span.high)
+    and run.all(each => holds(span, each))
     and run.any(each => each.temperature == span.low)
     and run.any(each => each.temperature == span.high)
 }
@@ -22,6 +28,27 @@ internal spec fn divides(spans: [Span], readings: [Reading]) -> Bool {
   last = spans.last() else return readings.size == 0
   cut = readings.size - last.readings
   cut >= 0 and sums_up(last, readings[cut..]) and divides(spans[..spans.size - 1], readings[..cut])
+}
+
+// The span's ends, its low and its high are all those of real readings.
+internal spec fn is_drawn_from(span: Span, readings: [Reading]) -> Bool {
+  readings.any(each => each.start == span.start)
+    and readings.any(each => each.end == span.end)
+    and readings.any(each => holds(span, each) and each.temperature == span.low)
+    and readings.any(each => holds(span, each) and each.temperature == span.high)
+    and (span.readings > 1 or readings.any(each => span.is_just(each)))
+}
+
+internal proof fn spans_are_drawn_from(spans: [Span], readings: [Reading]) {
+  require divides(spans, readings)
+  claim every span in spans { is_drawn_from(span, readings) }
+
+  if spans.last() is some(last) {
+    cut = readings.size - last.readings
+    prove is_drawn_from(last, readings[cut..])
+    prove is_drawn_from(last, readings)
+    spans_are_drawn_from(spans[..spans.size - 1], readings[..cut])
+  }
 }
 
 internal proof fn adding_divides(spans: [Span], readings: [Reading], span: Span, reading: Reading) {

@@ -1,4 +1,5 @@
 // Why a span's bounds are right: a lone reading's are exact, and a merger can only widen them.
+// And how far apart they can be.
 
 part of span
 
@@ -33,6 +34,23 @@ spec fn Span.most_inside(self, period: Period) -> Int {
 
 spec fn excess(temperature: Temperature, base: Temperature) -> Int {
   max(0, temperature.units - base.units)
+}
+
+// How far apart a span's bounds may be. This is worked out from what the span has forgotten, and
+// not from the bounds, so it would catch bounds that were needlessly wide.
+internal spec fn Span.doubt(self, period: Period, base: Temperature) -> Int {
+  seconds = min(@end, period.to) - max(@start, period.from)
+  range = @high.units - @low.units
+  if seconds <= 0 or base >= @high { return 0 }
+
+  // Of a whole span, all that's unknown is how much of its time was below the base.
+  if seconds == @end - @start {
+    return if base <= @low { 0 } else { range * @recorded / 4 }
+  }
+
+  // Of a part, it's also unknown which readings and which gaps were in that part.
+  misplaced = min(@end - @start - @recorded, @recorded)
+  range * min(seconds, @recorded) + misplaced * max(0, @low.units - base.units)
 }
 
 internal spec fn Span.is_just(self, reading: Reading) -> Bool {
@@ -80,6 +98,44 @@ internal proof fn warmth_is_in_range(span: Span, period: Period, base: Temperatu
   claim 0 <= span.most(period, base) <= 2000_00 * span.recorded
 
   ceiling_is_in_range(span, base)
+}
+
+internal proof fn bounds_are_within_doubt(span: Span, period: Period, base: Temperature) {
+  claim span.most(period, base) - span.least(period, base) <= span.doubt(period, base)
+
+  seconds = min(span.end, period.to) - max(span.start, period.from)
+  ceiling_is_in_range(span, base)
+  if seconds <= 0 or base >= span.high {
+    warmth_is_in_range(span, period, base)
+    untouched_has_none(span, period, base)
+  } else if seconds == span.end - span.start {
+    prove span.least_inside(period) == span.recorded == span.most_inside(period)
+    if span.low < base { ceiling_is_near_the_mean(span, base) }
+  } else {
+    (least, most) = (span.least_inside(period), span.most_inside(period))
+    (low, high) = (excess(span.low, base), excess(span.high, base))
+    prove most * (high - low) <= (span.high.units - span.low.units) * most
+    prove (most - least) * low <= min(span.end - span.start - span.recorded, span.recorded) * low
+  }
+}
+
+// With the base inside its range, a span can't have been much warmer than a steady one of its mean.
+proof fn ceiling_is_near_the_mean(span: Span, base: Temperature) {
+  require span.low < base < span.high
+  claim 4 * (span.ceiling(base) - max(0, span.sum - base.units * span.recorded))
+    <= (span.high.units - span.low.units) * span.recorded
+
+  (below, above) = (base.units - span.low.units, span.high.units - base.units)
+  over_low = span.sum - span.low.units * span.recorded
+  steady = max(0, over_low - below * span.recorded)
+  extra = span.ceiling(base) - steady
+  prove span.ceiling(base) * (below + above) <= over_low * above
+  prove over_low * above <= (steady + below * span.recorded) * above
+  prove extra * (below + above) <= span.recorded * below * above
+  prove (below - above) * (below - above) >= 0
+  prove 4 * below * above <= (below + above) * (below + above)
+  prove span.recorded * (4 * below * above) <= span.recorded * ((below + above) * (below + above))
+  prove 4 * extra * (below + above) <= (below + above) * span.recorded * (below + above)
 }
 
 proof fn ceiling_is_in_range(span: Span, base: Temperature) {
