@@ -15,6 +15,8 @@ import ./span
 import ./timeline { Timeline }
 import ./units { Reading, time_limit }
 
+part proofs/curelog
+
 pub type Time = units.Time
 pub type Seconds = units.Seconds
 pub type Degrees = units.Degrees
@@ -222,22 +224,50 @@ pub fn CuringLog.envelope(self, period: Period) -> Envelope? {
     }
   }
 
+  // It's exactly the lowest low and the highest high of the spans that the period touches.
+  claim is_envelope_of(result, @timeline.spans, period)
+
+  // So both were really read, and until memory has run out they were read during the period.
+  claim if result is some(found) {
+    during = if @history.size <= @timeline.capacity() { period } else { all_time }
+    was_read(found.low, @history, during) and was_read(found.high, @history, during)
+  }
+
   claim never allocates
   claim terminates
 
   spans = @timeline.unordered()
   var envelope: Envelope? = none
   for at, each in spans {
-    invariant every done in spans[..at] {
-      if period.touches(done.start, done.end) {
-        envelope is some(found) and found.low <= done.low and done.high <= found.high
-      }
-    }
+    invariant is_envelope_of(envelope, spans[..at], period)
 
     if not period.touches(each.start, each.end) { continue }
     so_far = envelope else Envelope { low: each.low, high: each.high }
     envelope = Envelope { low: min(so_far.low, each.low), high: max(so_far.high, each.high) }
   }
 
+  prove is_envelope_of(envelope, spans, period)
+  proof permutation_has_same_items(spans, @timeline.spans)
+  prove is_envelope_of(envelope, @timeline.spans, period)
+  proof extremes_were_read(@timeline.spans, @history, period)
   envelope
+}
+
+spec fn is_envelope_of(envelope: Envelope?, spans: [Span], period: Period) -> Bool {
+  found = envelope else return spans.all(each => not is_during(each, period))
+  spans.all(
+    each => not is_during(each, period) or (found.low <= each.low and each.high <= found.high)
+  )
+    and spans.any(each => is_during(each, period) and each.low == found.low)
+    and spans.any(each => is_during(each, period) and each.high == found.high)
+}
+
+spec fn is_during(one: Span, period: Period) -> Bool {
+  max(one.start, period.from) < min(one.end, period.to)
+}
+
+spec fn was_read(temperature: Temperature, readings: [Reading], period: Period) -> Bool {
+  any each in readings {
+    each.temperature == temperature and max(each.start, period.from) < min(each.end, period.to)
+  }
 }

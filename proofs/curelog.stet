@@ -1,0 +1,19 @@
+// Why an envelope's low and high are temperatures that were really read.
+
+part of curelog
+
+proof fn extremes_were_read(spans: [Span], readings: [Reading], period: Period) {
+  require accounts_for(spans, readings)
+  claim every one in spans {
+    was_read(one.low, readings, all_time) and was_read(one.high, readings, all_time)
+  }
+
+  claim every one in spans {
+    if spans.size == readings.size and is_during(one, period) {
+      was_read(one.low, readings, period) and was_read(one.high, readings, period)
+    }
+  }
+
+  runs.spans_are_drawn_from(spans, readings)
+  account.one_each(spans)
+}
