@@ -37,6 +37,13 @@ test "a reading stands for the time since the last one, up to an interval" {
   expect times == [(400, 1000), (1000, 1590), (1595, 2195), (8400, 9000)]
 }
 
+test "the first reading stands for nothing before the start of time" {
+  var log = CuringLog(1, 600)
+  expect log.record(all_time.from, 20) fails OutOfOrder { .. }
+  log.record(all_time.from + 5, 20)
+  expect log.spans().map(each => (each.start, each.recorded)) == [(all_time.from, 5)]
+}
+
 test "a repeated or earlier reading is refused, and changes nothing" {
   var log = hourly(2, [10, 20])
   at = each(7200, 7199, -5)

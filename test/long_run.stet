@@ -1,5 +1,6 @@
 // Runs ten years of readings, at one a minute and with outages, through logs of several sizes. Each
-// is checked against totals that are kept here as the readings go by.
+// is checked against totals that are kept here as the readings go by, and then its next mergers
+// are.
 import curelog { CuringLog, Degrees, Period }
 import random
 
@@ -37,6 +38,54 @@ fn check(capacity: curelog.Capacity) {
   Console.print(
     "{capacity} spans: {bounds.lower} <= {Degrees.units(warmth / 3600)} <= {bounds.upper}"
   )
+
+  check_mergers(edit log, edit rng)
+}
+
+// What a merger's loss depends on.
+data Outline { start: Int, end: Int, recorded: Int, low: Int, high: Int }
+
+fn outlines(log: CuringLog) -> List<Outline> {
+  log.spans().map(span => Outline {
+    start: span.start,
+    end: span.end,
+    recorded: span.recorded,
+    low: span.low.units,
+    high: span.high.units,
+  })
+}
+
+fn joined(a: Outline, b: Outline) -> Outline {
+  Outline {
+    start: a.start,
+    end: b.end,
+    recorded: a.recorded + b.recorded,
+    low: min(a.low, b.low),
+    high: max(a.high, b.high),
+  }
+}
+
+fn loss_in(both: Outline) -> Int {
+  gaps = both.end - both.start - both.recorded
+  (both.high - both.low) * both.recorded + 3000 * min(gaps, both.recorded)
+}
+
+// Goes on for a while, and finds each pair that should merge by searching all of them. The
+// temperatures jump about, so that it's seldom the newest pair.
+fn check_mergers(edit log: CuringLog, edit rng: random.Rng) {
+  var expected = outlines(log)
+  for minute in minutes + 1000..minutes + 1300 {
+    hundredths = rng.below(100_000)
+    end = minute * 60
+    log.record(end, Degrees.units(hundredths))
+    expected.push(Outline { start: end - 60, end, recorded: 60, low: hundredths, high: hundredths })
+
+    pairs = List.filled_by(expected.size - 1, i => joined(expected[i], expected[i + 1]))
+    at = pairs.find_min_by(both => loss_in(both)) else panic("there's a pair")
+    expected[at] = pairs[at]
+    _ = expected.remove(at + 1)
+    if outlines(log) != expected { panic("the wrong pair merged") }
+  }
 }
 
 fn main() {

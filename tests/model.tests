@@ -1,6 +1,8 @@
 // Compares the package with a plain version that keeps every reading, and shares none of its code.
 
-import curelog { CuringLog, DegreeHours, Degrees, Period, all_time }
+import curelog {
+  CuringLog, DegreeHours, Degrees, Interval, OutOfOrder, Period, Temperature, Time, all_time,
+}
 import random
 
 // Temperatures here are in hundredths of a degree.
@@ -10,13 +12,14 @@ data Sample { start: Int, end: Int, temperature: Int }
 type PlainLog { capacity: Int, interval: Int, groups: List<List<Sample>> = [] }
 
 fn PlainLog.record(edit self, at: Int, temperature: Int) {
-  var start = at - @interval
+  var start = max(at - @interval, -(1 << 40))  // Nothing is earlier than the start of time.
   if @groups.last() is some(group) { start = max(start, group[group.size - 1].end) }
   @groups.push([Sample { start, end: at, temperature }])
   if @groups.size <= @capacity { return }
 
   losses = List.filled_by(@capacity, i => loss_in(@groups[i] + @groups[i + 1]))
-  first_least = losses.find_where(loss => loss == losses.min()) else panic("there's a pair")
+  least = losses.min()
+  first_least = losses.find_where(loss => loss == least) else panic("there's a pair")
   later = @groups.remove(first_least + 1)
   @groups[first_least].append(later)
 }
@@ -55,13 +58,12 @@ fn summaries(log: CuringLog) -> List<Summary> {
 
 // Gives both logs the same readings, of which some are early, late or after an outage. A narrow
 // spread of temperatures makes many pairs tie.
-fn run(edit rng: random.Rng, check: fn(CuringLog, PlainLog)) {
-  capacity = 1 + rng.below(12)
+fn run_with(edit rng: random.Rng, capacity: Int, readings: Int, check: fn(CuringLog, PlainLog)) {
   interval = [1, 7, 600, 3600][rng.below(4)]
   spread = [0, 1, 300, 100_000][rng.below(4)]
   var log = CuringLog(capacity, interval), plain = PlainLog { capacity, interval }
   var at = rng.below(10_000) - 5000
-  for _ in 0..60 {
+  for _ in 0..readings {
     at += match rng.below(8) {
       0 => 1 + rng.below(2 * interval)
       1 => 1 + rng.below(30 * interval)
@@ -75,11 +77,47 @@ fn run(edit rng: random.Rng, check: fn(CuringLog, PlainLog)) {
   }
 }
 
+fn run(edit rng: random.Rng, check: fn(CuringLog, PlainLog)) {
+  capacity = 1 + rng.below(12)
+  run_with(edit rng, capacity, readings: 60, check)
+}
+
 test "after each reading, the spans are those of the plain version" (seed: u32) {
   var rng = random.new(seed)
   run(edit rng, (log, plain) => {
     expect summaries(log) == plain.groups.map(group => summary(group))
   })
+}
+
+test "so they are with a heap of up to eight levels" (seed: u32) {
+  var rng = random.new(seed)
+  capacity = 13 + rng.below(140)
+  run_with(edit rng, capacity, readings: 2 * capacity, (log, plain) => {
+    expect summaries(log) == plain.groups.map(group => summary(group))
+  })
+}
+
+type FewSpans = Int where 1 <= it <= 4
+
+test "so they are for any times and temperatures, in order or not" (
+  capacity: FewSpans,
+  interval: Interval,
+  readings: List<(Time, Temperature)>,
+  is_sorted: Bool,
+) {
+  var log = CuringLog(capacity, interval), plain = PlainLog { capacity, interval }
+  var latest = all_time.from
+  for (at, temperature) in if is_sorted { readings.sorted_by(each => each.0) } else { readings } {
+    if at > latest {
+      log.record(at, temperature)
+      plain.record(at, temperature.units)
+      latest = at
+    } else {
+      expect log.record(at, temperature) fails OutOfOrder { .. }
+    }
+
+    expect summaries(log) == plain.groups.map(group => summary(group))
+  }
 }
 
 // Every reading that has some time in the period, cut down to that time.
