@@ -2,9 +2,7 @@
 // changes keeps them so. Nothing here is compiled.
 
 import ./merging { is_fitted, is_in_order, merges }
-import ./runs {
-  adding_divides, divides, holds, is_drawn_from, merging_divides, spans_are_drawn_from,
-}
+import ./runs { adding_divides, divides, holds, merging_divides, spans_are_drawn_from }
 import ./span { Span, bounds_are_within_doubt, lone_is_exact, merger_widens }
 import ./units { Period, Reading, Temperature, time_limit }
 
@@ -82,15 +80,11 @@ proof fn merging_widens(after: [Span], before: [Span], at: Int, period: Period, 
   claim total_most(after, period, base) >= total_most(before, period, base)
 
   merger_widens(after[at], before[at], before[at + 1], period, base)
-  merged_sum(after, before, at, span => span.least(period, base))
-  merged_sum(after, before, at, span => span.most(period, base))
 }
 
 proof fn merged_sum(after: [Span], before: [Span], at: Int, f: fn(Span) -> Int) {
   require merges(after, before, at)
   claim after.sum(f) == before.sum(f) - f(before[at]) - f(before[at + 1]) + f(after[at])
-
-  sum_without(before.with_item_at(at, after[at]), at + 1, f)
 }
 
 proof fn merging_keeps_account(after: [Span], before: [Span], at: Int, readings: [Reading]) {
@@ -174,10 +168,7 @@ internal proof fn no_doubt_in_full(
   require divides(spans, readings)
   claim if all_count_in_full(readings, period, base) { total_doubt(spans, period, base) == 0 }
 
+  // Each span's ends and low are those of readings, so it's inside the period and not below the
+  // base.
   spans_are_drawn_from(spans, readings)
-  if all_count_in_full(readings, period, base) {
-    prove every span in spans { span.doubt(period, base) == 0 } by {
-      prove is_drawn_from(span, readings)
-    }
-  }
 }

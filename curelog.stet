@@ -246,8 +246,6 @@ pub fn CuringLog.envelope(self, period: Period) -> Envelope? {
     envelope = Envelope { low: min(so_far.low, each.low), high: max(so_far.high, each.high) }
   }
 
-  prove is_envelope_of(envelope, spans, period)
-  proof permutation_has_same_items(spans, @timeline.spans)
   prove is_envelope_of(envelope, @timeline.spans, period)
   proof extremes_were_read(@timeline.spans, @history, period)
   envelope

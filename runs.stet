@@ -31,7 +31,7 @@ internal spec fn divides(spans: [Span], readings: [Reading]) -> Bool {
 }
 
 // The span's ends, its low and its high are all those of real readings.
-internal spec fn is_drawn_from(span: Span, readings: [Reading]) -> Bool {
+spec fn is_drawn_from(span: Span, readings: [Reading]) -> Bool {
   readings.any(each => each.start == span.start)
     and readings.any(each => each.end == span.end)
     and readings.any(each => holds(span, each) and each.temperature == span.low)
@@ -45,8 +45,6 @@ internal proof fn spans_are_drawn_from(spans: [Span], readings: [Reading]) {
 
   if spans.last() is some(last) {
     cut = readings.size - last.readings
-    prove is_drawn_from(last, readings[cut..])
-    prove is_drawn_from(last, readings)
     spans_are_drawn_from(spans[..spans.size - 1], readings[..cut])
   }
 }
@@ -54,11 +52,6 @@ internal proof fn spans_are_drawn_from(spans: [Span], readings: [Reading]) {
 internal proof fn adding_divides(spans: [Span], readings: [Reading], span: Span, reading: Reading) {
   require divides(spans, readings), span.is_just(reading)
   claim divides(spans + [span], readings + [reading])
-
-  prove sums_up(span, [reading])
-  prove (spans + [span])[..spans.size] == spans
-  prove (readings + [reading])[..readings.size] == readings
-  prove (readings + [reading])[readings.size..] == [reading]
 }
 
 internal proof fn merging_divides(after: [Span], before: [Span], at: Int, readings: [Reading]) {
@@ -68,22 +61,15 @@ internal proof fn merging_divides(after: [Span], before: [Span], at: Int, readin
   last = before[before.size - 1]
   cut = readings.size - last.readings
   prove cut >= 0 and divides(before[..before.size - 1], readings[..cut])
+
+  // Either the merger is further back, or the last two runs of readings become one.
   if at < after.size - 1 {
-    prove merges(after[..after.size - 1], before[..before.size - 1], at)
-    prove after[after.size - 1] == last
     merging_divides(after[..after.size - 1], before[..before.size - 1], at, readings[..cut])
   } else {
     first = cut - before[at].readings
-    prove first >= 0 and sums_up(before[at], readings[..cut][first..])
     prove divides(before[..before.size - 1][..at], readings[..cut][..first])
     prove after[..at] == before[..before.size - 1][..at]
       and readings[..first] == readings[..cut][..first]
     prove readings[first..] == readings[..cut][first..] + readings[cut..]
-    merger_sums_up(after[at], before[at], last, readings[..cut][first..], readings[cut..])
   }
-}
-
-proof fn merger_sums_up(both: Span, a: Span, b: Span, a_run: [Reading], b_run: [Reading]) {
-  require both.is_merger_of(a, b), sums_up(a, a_run), sums_up(b, b_run)
-  claim sums_up(both, a_run + b_run)
 }

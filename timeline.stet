@@ -109,7 +109,6 @@ fn Timeline.merge_and_reuse_slot(edit self, kept: Slot, span: Span, at: ProofOnl
   @spans = proof_only(@spans.with_item_at(at, both).without(at + 1) + [span])
   prove is_stored(@spans, @slots, @chain.order)
   prove is_in_order(@spans)
-  prove @slots[..@chain.size] == used.with_item_at(kept, both).with_item_at(freed, span)
 
   // Without these steps, the search takes a quarter of a minute.
   prove kept == @chain.order[at] and freed == @chain.order[@spans.size - 1]

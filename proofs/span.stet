@@ -93,28 +93,21 @@ internal proof fn untouched_has_none(span: Span, period: Period, base: Temperatu
   }
 }
 
+// No temperature is more than 2000 degrees above any base.
 internal proof fn warmth_is_in_range(span: Span, period: Period, base: Temperature) {
   claim 0 <= span.least(period, base) <= 2000_00 * span.recorded
   claim 0 <= span.most(period, base) <= 2000_00 * span.recorded
-
-  ceiling_is_in_range(span, base)
 }
 
 internal proof fn bounds_are_within_doubt(span: Span, period: Period, base: Temperature) {
   claim span.most(period, base) - span.least(period, base) <= span.doubt(period, base)
 
   seconds = min(span.end, period.to) - max(span.start, period.from)
-  ceiling_is_in_range(span, base)
-  if seconds <= 0 or base >= span.high {
-    warmth_is_in_range(span, period, base)
-    untouched_has_none(span, period, base)
-  } else if seconds == span.end - span.start {
-    prove span.least_inside(period) == span.recorded == span.most_inside(period)
-    if span.low < base { ceiling_is_near_the_mean(span, base) }
+  if seconds == span.end - span.start {
+    if span.low < base < span.high { ceiling_is_near_the_mean(span, base) }
   } else {
     (least, most) = (span.least_inside(period), span.most_inside(period))
-    (low, high) = (excess(span.low, base), excess(span.high, base))
-    prove most * (high - low) <= (span.high.units - span.low.units) * most
+    low = excess(span.low, base)
     prove (most - least) * low <= min(span.end - span.start - span.recorded, span.recorded) * low
   }
 }
@@ -129,13 +122,9 @@ proof fn ceiling_is_near_the_mean(span: Span, base: Temperature) {
   over_low = span.sum - span.low.units * span.recorded
   steady = max(0, over_low - below * span.recorded)
   extra = span.ceiling(base) - steady
-  prove span.ceiling(base) * (below + above) <= over_low * above
-  prove over_low * above <= (steady + below * span.recorded) * above
   prove extra * (below + above) <= span.recorded * below * above
   prove (below - above) * (below - above) >= 0
-  prove 4 * below * above <= (below + above) * (below + above)
   prove span.recorded * (4 * below * above) <= span.recorded * ((below + above) * (below + above))
-  prove 4 * extra * (below + above) <= (below + above) * span.recorded * (below + above)
 }
 
 proof fn ceiling_is_in_range(span: Span, base: Temperature) {

@@ -53,11 +53,5 @@ proof fn best_loses_least(by_slot: [Offer], spans: [Span], order: [Slot], at: In
   require by_slot[order[at]].loss <= loss(spans[spans.size - 1], span)
   claim at < spans.size - 1 and loses_least(spans + [span], at)
 
-  prove at < spans.size - 1
-  prove every i in 0..spans.size - 1 {
-    is_offer(by_slot[order[i]], spans[i], spans[i + 1])
-      and not by_slot[order[i]].is_better(by_slot[order[at]])
-  }
-
   prove every i in 0..at { spans[i].start < spans[at].start }
 }
