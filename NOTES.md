@@ -15,11 +15,15 @@
 ## Rules that must always hold
 1. The true degree-hours, for any period and any base, lie within the bounds that I'm given.
 2. I'm told that a target is reached only when the lower bound reaches it.
-3. Every reading is in exactly one span: none is lost, and none is counted twice.
+3. Every reading is in exactly one span: none is lost, and none is counted twice. The spans don't
+   overlap, and I'm shown each one once, oldest first.
 4. Time without readings earns no credit.
 5. No reading in a period is colder or hotter than that period's envelope says.
 6. After setup the log never allocates, however long the logger runs.
 7. When memory is full, the neighboring pair that merges is the one that loses the least.
+8. No call panics, whatever readings I give it, so long as each number is in its type's range.
+9. An answer is no vaguer than the spans make it: the bounds miss the truth only by what the spans
+   have forgotten, and the envelope is that of the spans that the period touches.
 
 ## Other rules
 - The incoming reading and the newest span count as a neighboring pair.

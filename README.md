@@ -62,25 +62,59 @@ years of readings at one a minute (`stet build bench/main.stet`), one core took:
 | 65,536 | 50 to 150 ns | 0.2 to 0.8 ms |
 
 ## What's proved
-These hold for every capacity and every sequence of readings, whenever a call returns.
-- The true degree-hours, for any period and any base, lie within the bounds. Until the first merger,
-  the bounds are at most 0.01 apart.
-- A target is reported as reached exactly when the lower bound reaches it, and so never before the
-  true degree-hours have.
-- A period that no reading stands for has a lower bound of zero. No reading stands for more than an
-  interval, or for a second that another one does.
-- A reading is refused only if it isn't later than the last, and then nothing changes.
-- Every reading lies within some span, and the spans' counts, recorded times and sums add up to
-  exactly those of the readings.
-- No reading in a period is outside that period's envelope.
+These hold for every capacity and every sequence of readings.
+
+**The spans**
+- They never overlap, and `spans()` gives each of them once, oldest first.
+- Every reading is in exactly one span. Each span's start, end, count, recorded time, sum, low and
+  high are exactly those of its own run of readings.
+- Nothing merges while there's room. After that, each reading merges one neighboring pair, which is
+  the one that loses the least, or the oldest of those that tie. The other spans stay as they were.
+- A reading is refused exactly when it isn't later than the last, and then nothing changes. No
+  reading stands for more than an interval, or for a second that another one does.
+
+**The answers**
+- The true degree-hours, for any period and any base, lie within the bounds.
+- A period that no reading stands for has a lower bound of zero.
+- The bounds are at most 0.01 apart until the first merger. They're always that close for a period
+  that has all of the readings, above a base that none is below.
+- Otherwise each bound misses the truth by less than 0.01 plus the spans' *doubt* (see below).
+- A target is reported as reached exactly when the lower bound reaches it. That's never before the
+  true degree-hours have reached it, and always once they've passed it by the doubt.
+- The envelope is exactly the lowest low and the highest high of the spans that the period touches,
+  so no reading in the period is outside it. Both were really read, and until the first merger they
+  were read during the period.
+
+**The calls**
+- None of them panics or runs forever.
 - Recording, querying and going through the spans never allocate.
 
-## What's only tested
-The heap and the links between spans aren't proved. A plain version that keeps every reading
-(tests/model.tests) checks that the pair that merges is the neighboring one that loses the least,
-that `spans()` gives each span once, in order and without overlap, and that the envelope is no wider
-than the spans make it. How tight the bounds are after a merger is also only tested.
-test/long_run.stet checks a run of ten years.
+The doubt is the sum of what each span has forgotten. A span's range is its high less its low.
 
-Indexes, some sums and the order of two spans that merge are checked at run time, and would panic
-rather than give a wrong answer.
+| The span | Its doubt |
+|-|-|
+| Is outside the period, or its high is at or below the base | None |
+| Is wholly inside, and its low is at or above the base | None |
+| Is wholly inside, and the base is between its low and its high | A quarter of its range, times its recorded time |
+| Is cut by an end of the period | Its range times its time in the period, plus its low's height above the base times its unrecorded time. Neither time counts for more than its recorded time. |
+
+## Where the proofs stop
+- **The doubt can be large.** Nothing promises that it's small for a given capacity. Once each span
+  holds whole days, a base inside the daily swing can get a lower bound of zero. In
+  test/long_run.stet, 64 spans give 0 to 69,635 where the truth is 20,805.
+- **What a reading stands for, and what a merger loses, are choices** (NOTES.md). The proofs show
+  that the code follows them, and not that they're the best ones.
+- **A number that's out of range is checked at run time,** in your code, and panics before the call
+  begins. So check a time or a temperature from a sensor with `Time.of` and `Temperature.of`.
+- **Setup can run out of memory.** The proofs assume that it doesn't, and they assume that Stet's
+  standard library keeps its own claims.
+- **That nothing allocates is checked on this package's own build,** and not again in your program
+  or for JavaScript.
+
+## What's only tested
+- That a merger's loss keeps useful detail: a daily swing doesn't let one span swallow later days.
+- The times in an `OutOfOrder`, and its message.
+
+The proofs' own definitions could be wrong, so the tests also compare the package with a plain
+version that keeps every reading (tests/model.tests), with up to 152 spans. test/long_run.stet runs
+ten years of readings through up to 65,536 spans, and then checks 300 mergers against a full search.
