@@ -73,6 +73,7 @@ OutOfOrder is Shown {
 pub fn CuringLog.new(capacity: Capacity, interval: Interval) -> CuringLog {
   claim result.history.size == 0 and result.interval == interval
   claim result.timeline.capacity() == capacity
+  claim terminates
 
   CuringLog {
     interval,
