@@ -70,8 +70,9 @@ These hold for every capacity and every sequence of readings.
   high are exactly those of its own run of readings.
 - Nothing merges while there's room. After that, each reading merges one neighboring pair, which is
   the one that loses the least, or the oldest of those that tie. The other spans stay as they were.
-- A reading is refused exactly when it isn't later than the last, and then nothing changes. No
-  reading stands for more than an interval, or for a second that another one does.
+- A reading is refused exactly when it isn't later than the last. Then nothing changes, and the
+  `OutOfOrder` has both times.
+- No reading stands for more than an interval, or for a second that another one does.
 
 **The answers**
 - The true degree-hours, for any period and any base, lie within the bounds.
@@ -113,7 +114,7 @@ The doubt is the sum of what each span has forgotten. A span's range is its high
 
 ## What's only tested
 - That a merger's loss keeps useful detail: a daily swing doesn't let one span swallow later days.
-- The times in an `OutOfOrder`, and its message.
+- The message of an `OutOfOrder`.
 
 The proofs' own definitions could be wrong, so the tests also compare the package with a plain
 version that keeps every reading (tests/model.tests), with up to 152 spans. test/long_run.stet runs

@@ -88,6 +88,7 @@ pub fn CuringLog.new(capacity: Capacity, interval: Interval) -> CuringLog {
 pub fn CuringLog.record(edit self, at: Time, temperature: Temperature) fails OutOfOrder {
   claim fails == (at <= old @latest)
   claim if fails { identical(self, old self) }
+  claim if fails OutOfOrder(problem) { problem.at == at and problem.latest == @latest }
   claim if succeeds {
     start = max(old @latest, at - @interval)
     @latest == at and @history == old @history + [Reading { start, end: at, temperature }]

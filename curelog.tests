@@ -47,7 +47,9 @@ test "the first reading stands for nothing before the start of time" {
 test "a repeated or earlier reading is refused, and changes nothing" {
   var log = hourly(2, [10, 20])
   at = each(7200, 7199, -5)
-  expect log.record(at, 90) fails OutOfOrder { at: _, latest: 7200 }
+  var refusal: OutOfOrder? = none
+  log.record(at, 90) catch problem { refusal = problem }
+  expect refusal == OutOfOrder { at, latest: 7200 }
   expect log.spans().list() == hourly(2, [10, 20]).spans().list() and log.latest == 7200
 
   // The heap and the links only show in what merges next.
