@@ -34,6 +34,9 @@ pub type Interval = Seconds where it >= 1
 // Degrees above a base, times hours.
 pub type DegreeHours = Decimal(2)
 
+// The claims about warmth compare `units`, so they only mean what they say if both are hundredths.
+claim Degrees.units(100) == 1 and DegreeHours.units(100) == 1
+
 // The true amount is at least `lower` and at most `upper`.
 pub data Bounds { lower: DegreeHours, upper: DegreeHours }
 
