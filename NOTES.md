@@ -4,7 +4,9 @@
 - **What time does one reading stand for?** The spec doesn't say. Here the log is told the logger's
   interval at setup, and a reading stands for the time since the reading before it, but never for
   more than one interval. The first reading stands for one interval. The "true" degree-hours are
-  those of these readings, so a sensor's own error isn't in the bounds.
+  those of these readings, so a sensor's own error isn't in the bounds. This credits a rise early,
+  and gives a full interval to the first reading after a start or an outage. It would be more
+  cautious to credit only the time between two readings, at the colder of them.
 - **What does a merger "lose"?** Here it's all that the merged span would have forgotten: its
   temperature range times its recorded time, plus 30 degrees times its unrecorded time (or its
   recorded time, if that's less). The 30 is a guess at how far curing concrete is above its base.
@@ -18,7 +20,7 @@
 3. Every reading is in exactly one span: none is lost, and none is counted twice. The spans don't
    overlap, and I'm shown each one once, oldest first.
 4. Time without readings earns no credit.
-5. No reading in a period is colder or hotter than that period's envelope says.
+5. No reading that stands for time in a period is colder or hotter than that period's envelope says.
 6. After setup the log never allocates, however long the logger runs.
 7. When memory is full, the neighboring pair that merges is the one that loses the least.
 8. No call panics, whatever readings I give it, so long as each number is in its type's range.

@@ -43,11 +43,13 @@ demo/main.stet is a longer example, of a wall that cures for two weeks.
 - **A reading stands for the time since the one before it, up to one interval.** The rest of a longer
   wait is a gap. The first reading stands for the interval before it, so begin your periods at the
   pour. `all_time` is the period that has everything.
+- **A period's readings are those that stand for some of its time.** With a reading on each hour, the
+  period from 1:00 to 2:00 has the one taken at 2:00, and not the one taken at 1:00.
 - **Times** are whole seconds from any origin, within ±2^40, such as `Clock.now().seconds()`.
 - **Temperatures** are exact hundredths of a degree within ±1000, all in one scale. A number out of
   range panics, so check one from outside with `Time.of(n)`, `Temperature.of(degrees)` or
   `Period.of(from, to)`, which return none.
-- **The bounds are about the readings.** They don't allow for a sensor that's wrong or badly placed.
+- **The bounds are about the readings,** and not the concrete itself (see "Where the proofs stop").
 - **More spans give tighter bounds.** They're widest where the period cuts through a span, or the
   base is between a span's low and high. The demo's 1,944 readings in 48 spans give 2279 to 2333.
 
@@ -62,7 +64,8 @@ years of readings at one a minute (`stet build bench/main.stet`), one core took:
 | 65,536 | 50 to 150 ns | 0.2 to 0.8 ms |
 
 ## What's proved
-These hold for every capacity and every sequence of readings.
+These hold for every capacity and every sequence of readings. The *true* degree-hours are what you'd
+get by keeping every reading, and holding each one's temperature for the time that it stands for.
 
 **The spans**
 - They never overlap, and `spans()` gives each of them once, oldest first.
@@ -83,8 +86,8 @@ These hold for every capacity and every sequence of readings.
 - A target is reported as reached exactly when the lower bound reaches it. That's never before the
   true degree-hours have reached it, and always once they've passed it by the doubt.
 - The envelope is exactly the lowest low and the highest high of the spans that the period touches,
-  so no reading in the period is outside it. Both were really read, and until the first merger they
-  were read during the period.
+  so none of the period's readings is outside it. Both were really read, and until the first merger
+  they're among the period's own readings.
 
 **The calls**
 - None of them panics or runs forever.
@@ -100,6 +103,11 @@ The doubt is the sum of what each span has forgotten. A span's range is its high
 | Is cut by an end of the period | Its range times its time in the period, plus its low's height above the base times its unrecorded time. Neither time counts for more than its recorded time. |
 
 ## Where the proofs stop
+- **The concrete may have had less warmth than the lower bound.** A rise is credited from the reading
+  before, so hourly readings of a steady rise from 10 to 50 degrees in ten hours give 220
+  degree-hours above 10, where the concrete had 200. A shorter interval shrinks that. A faulty
+  sensor's reading, such as 999.9, counts like any other.
+- **It may also have had more than the upper bound,** which allows nothing for the time in a gap.
 - **The doubt can be large.** Nothing promises that it's small for a given capacity. Once each span
   holds whole days, a base inside the daily swing can get a lower bound of zero. In
   test/long_run.stet, 64 spans give 0 to 69,635 where the truth is 20,805.

@@ -220,8 +220,8 @@ pub fn CuringLog.has_reached(self, period: Period, base: Temperature, target: De
   @degree_hours(period, base).lower >= target
 }
 
-// Bounds the temperatures that were read during a period. It's none if the period touches no span,
-// and it says nothing about the temperature in a gap.
+// Bounds the readings that stand for some of a period's time, which leaves out one taken just as it
+// begins. It's none if the period touches no span, and says nothing about the temperature in a gap.
 pub fn CuringLog.envelope(self, period: Period) -> Envelope? {
   claim every reading in @history {
     if max(reading.start, period.from) < min(reading.end, period.to) {
@@ -232,7 +232,7 @@ pub fn CuringLog.envelope(self, period: Period) -> Envelope? {
   // It's exactly the lowest low and the highest high of the spans that the period touches.
   claim is_envelope_of(result, @timeline.spans, period)
 
-  // So both were really read, and until memory has run out they were read during the period.
+  // So both were really read, and until memory has run out they stand for time in the period.
   claim if result is some(found) {
     during = if @history.size <= @timeline.capacity() { period } else { all_time }
     was_read(found.low, @history, during) and was_read(found.high, @history, during)

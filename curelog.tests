@@ -117,6 +117,19 @@ test "the envelope is of the spans that the period touches" {
   expect log.envelope(between_hours(2, 3)) is none
 }
 
+test "a reading counts for the time that it stands for, and not for the moment that it was taken" {
+  log = hourly(2, [-5, 20])
+  expect log.envelope(between_hours(1, 2)) == Envelope { low: 20, high: 20 }
+  expect log.envelope(Period { from: 0, to: 1800 }) == Envelope { low: -5, high: -5 }
+  expect log.envelope(between_hours(2, 3)) is none
+}
+
+test "a rising temperature is credited from the reading before" {
+  // A steady rise from 10 to 50 degrees in ten hours is 200 degree-hours above 10.
+  log = hourly(10, [14, 18, 22, 26, 30, 34, 38, 42, 46, 50])
+  expect log.degree_hours(all_time, 10) == exactly(220)
+}
+
 test "the most extreme readings, over all of time, don't overflow" {
   var log = CuringLog(each(1, 2), 1 << 40)
   log.record(0, 1000)
