@@ -52,6 +52,8 @@ demo/main.stet is a longer example, of a wall that cures for two weeks.
 - **The bounds are about the readings,** and not the concrete itself (see "Where the proofs stop").
 - **More spans give tighter bounds.** They're widest where the period cuts through a span, or the
   base is between a span's low and high. The demo's 1,944 readings in 48 spans give 2279 to 2333.
+- **A merger can lower the lower bound,** so `has_reached` can say yes today and no next week. The
+  yes was right, so keep it, as the demo does.
 
 ## Speed
 `record` takes time in the logarithm of the capacity, and a query looks at each span once. On ten
@@ -109,8 +111,9 @@ The doubt is the sum of what each span has forgotten. A span's range is its high
   sensor's reading, such as 999.9, counts like any other.
 - **It may also have had more than the upper bound,** which allows nothing for the time in a gap.
 - **The doubt can be large.** Nothing promises that it's small for a given capacity. Once each span
-  holds whole days, a base inside the daily swing can get a lower bound of zero. In
-  test/long_run.stet, 64 spans give 0 to 69,635 where the truth is 20,805.
+  holds whole days, a base inside the daily swing can get a lower bound that stops rising, or is
+  zero, so a target may never be reported. In test/long_run.stet, 64 spans give 0 to 69,635 where the
+  truth is 20,805. Allow several spans for each day that you expect.
 - **What a reading stands for, and what a merger loses, are choices** (NOTES.md). The proofs show
   that the code follows them, and not that they're the best ones.
 - **A number that's out of range is checked at run time,** in your code, and panics before the call

@@ -203,7 +203,8 @@ pub fn CuringLog.degree_hours(self, period: Period, base: Temperature) -> Bounds
   }
 }
 
-// Whether it's certain that the period earned `target` degree-hours above `base`.
+// Whether it's certain that the period earned `target` degree-hours above `base`. A later merger
+// can turn a yes into a no, though the yes was right, so keep it if you'll need it.
 pub fn CuringLog.has_reached(self, period: Period, base: Temperature, target: DegreeHours) -> Bool {
   claim result == (@degree_hours(period, base).lower >= target)
 

@@ -110,6 +110,16 @@ test "a target is reached only when the lower bound reaches it" {
   expect not log.has_reached(between_hours(1, 3), 0, 30.01)
 }
 
+test "a merger can take back a target that was reached" {
+  var log = hourly(1, [30])
+  expect log.has_reached(between_hours(0, 1), 10, 20)
+
+  // The span can no longer tell whether the warm hour came first.
+  log.record(2 * 3600, -10)
+  expect log.degree_hours(between_hours(0, 1), 10) == Bounds { lower: 0, upper: 20 }
+  expect not log.has_reached(between_hours(0, 1), 10, 20)
+}
+
 test "the envelope is of the spans that the period touches" {
   log = hourly(3, [10, 11, none, 30, -4])
   expect log.envelope(all_time) == Envelope { low: -4, high: 30 }
