@@ -12,6 +12,11 @@
   those of these readings, so a sensor's own error isn't in the bounds. This credits a rise early,
   and gives a full interval to the first reading after a start or an outage. It would be more
   cautious to credit only the time between two readings, at the colder of them.
+- **Should the log refuse a reading that can't be right?** Here it takes any time that's later than
+  the last, and any temperature within ±1000. So one time far in the future makes it refuse all the
+  good readings after it, and one hourly reading of 999.9 earns about 1,000 degree-hours. A number
+  beyond those ranges panics in the caller. Setup could take a longest outage and a sensor's range,
+  and `record` could fail outside them, but a real outage that's longer would then stop the log.
 - **What does a merger "lose"?** Here it's all that the merged span would have forgotten: its
   temperature range times its recorded time, plus 30 degrees times its unrecorded time (or its
   recorded time, if that's less). The 30 is a guess at how far curing concrete is above its base.
@@ -35,8 +40,6 @@
 ## Other rules
 - The incoming reading and the newest span count as a neighboring pair.
 - Of pairs that lose equally, the oldest merges.
-- A reading whose clock has leapt ahead earns one interval like any other, and then readings with
-  earlier times are refused. The log can't tell such a leap from a long outage.
 - A new log counts its last reading as taken at -2^40, so a reading at that very second is refused.
 - A period that lies in a gap inside a merged span gets that span's envelope, and may get an upper
   bound above zero, since the span has forgotten where its gaps were.

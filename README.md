@@ -116,12 +116,15 @@ The doubt is the sum of what each span has forgotten. A span's range is its high
   truth is 20,805. Allow several spans for each day that you expect.
 - **What a reading stands for, and what a merger loses, are choices** (NOTES.md). The proofs show
   that the code follows them, and not that they're the best ones.
-- **A number that's out of range is checked at run time,** in your code, and panics before the call
-  begins. So check a time or a temperature from a sensor with `Time.of` and `Temperature.of`.
+- **A number that's out of range, or a period that ends before it begins, panics** in your code,
+  before the call begins. So check what comes from outside with `Time.of`, `Temperature.of` and
+  `Period.of`.
+- **One time that's far in the future stops the log.** It's taken as the end of a long outage, and
+  then every reading with the right time is refused. If your clock can leap, check it first.
 - **Setup can run out of memory.** The proofs assume that it doesn't, and they assume that Stet's
   standard library keeps its own claims.
-- **That nothing allocates is checked on this package's own build,** and not again in your program
-  or for JavaScript.
+- **That nothing allocates is checked on this package's own build,** and not for JavaScript. To have
+  it checked in your program, write `claim never allocates` in the function that calls the log.
 
 ## What's only tested
 - That a merger's loss keeps useful detail: a daily swing doesn't let one span swallow later days.

@@ -94,6 +94,9 @@ test "a clock that leaps far ahead earns only one interval" {
   var log = hourly(each(1, 2), [20])
   log.record(all_time.to, 20)
   expect log.degree_hours(all_time, 0) == exactly(40)
+
+  // The log goes on from the leap, so it refuses the clock once that's right again.
+  expect log.record(2 * 3600, 20) fails OutOfOrder { .. }
 }
 
 test "an empty log or period has no warmth and no envelope" {
