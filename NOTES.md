@@ -3,9 +3,10 @@
 ## Open questions about the spec
 - **Should the base be given at setup?** Here each query chooses its own, and is answered from the
   spans alone. When the weather swings about the base, a long run's lower bound stalls or falls. A
-  wall that swings from 6 to 14 degrees, in 48 spans with a base of 10, reached 1,800 degree-hours on
-  day 20 and lost it again on day 29. By day 90 its bounds were 1,669 to 5,506, for a true 3,984. A
-  base that's known at setup would let each span keep its exact degree-hours too, in 8 more bytes.
+  wall like the demo's, but in weather of 6 to 14 degrees, reaches 1,800 degree-hours above 10 on
+  day 20, and from day 29 on its 48 spans no longer show that. By day 90 its bounds are 1,669 to
+  5,506, for a true 3,984. A base that's known at setup would let each span keep its exact
+  degree-hours too, in 8 more bytes.
 - **What time does one reading stand for?** The spec doesn't say. Here the log is told the logger's
   interval at setup, and a reading stands for the time since the reading before it, but never for
   more than one interval. The first reading stands for one interval. The "true" degree-hours are

@@ -43,8 +43,8 @@ demo/main.stet is a longer example, of a wall that cures for two weeks.
 - **A reading stands for the time since the one before it, up to one interval.** The rest of a longer
   wait is a gap. The first reading stands for the interval before it, so begin your periods at the
   pour. `all_time` is the period that has everything.
-- **A period's readings are those that stand for some of its time.** With a reading on each hour, the
-  period from 1:00 to 2:00 has the one taken at 2:00, and not the one taken at 1:00.
+- **A period's readings are those that stand for some of its time.** With a reading on each hour,
+  the period from 1:00 to 2:00 has the one taken at 2:00, and not the one taken at 1:00.
 - **Times** are whole seconds from any origin, within ±2^40, such as `Clock.now().seconds()`.
 - **Temperatures** are exact hundredths of a degree within ±1000, all in one scale. A number out of
   range panics, so check one from outside with `Time.of(n)`, `Temperature.of(degrees)` or
@@ -83,7 +83,7 @@ get by keeping every reading, and holding each one's temperature for the time th
 - The true degree-hours, for any period and any base, lie within the bounds.
 - A period that no reading stands for has a lower bound of zero.
 - The bounds are at most 0.01 apart until the first merger. They're always that close for a period
-  that has all of the readings, above a base that none is below.
+  that has the whole time of every reading, above a base that none is below.
 - Otherwise each bound misses the truth by less than 0.01 plus the spans' *doubt* (see below).
 - A target is reported as reached exactly when the lower bound reaches it. That's never before the
   true degree-hours have reached it, and always once they've passed it by the doubt.
@@ -105,15 +105,15 @@ The doubt is the sum of what each span has forgotten. A span's range is its high
 | Is cut by an end of the period | Its range times its time in the period, plus its low's height above the base times its unrecorded time. Neither time counts for more than its recorded time. |
 
 ## Where the proofs stop
-- **The concrete may have had less warmth than the lower bound.** A rise is credited from the reading
-  before, so hourly readings of a steady rise from 10 to 50 degrees in ten hours give 220
+- **The concrete may have had less warmth than the lower bound.** A rise is credited from the
+  reading before, so hourly readings of a steady rise from 10 to 50 degrees in ten hours give 220
   degree-hours above 10, where the concrete had 200. A shorter interval shrinks that. A faulty
   sensor's reading, such as 999.9, counts like any other.
 - **It may also have had more than the upper bound,** which allows nothing for the time in a gap.
 - **The doubt can be large.** Nothing promises that it's small for a given capacity. Once each span
   holds whole days, a base inside the daily swing can get a lower bound that stops rising, or is
-  zero, so a target may never be reported. In test/long_run.stet, 64 spans give 0 to 69,635 where the
-  truth is 20,805. Allow several spans for each day that you expect.
+  zero, so a target may never be reported. In test/long_run.stet, 64 spans give 0 to 69,635 where
+  the truth is 20,805. Allow several spans for each day that you expect.
 - **What a reading stands for, and what a merger loses, are choices** (NOTES.md). The proofs show
   that the code follows them, and not that they're the best ones.
 - **A number that's out of range, or a period that ends before it begins, panics** in your code,
