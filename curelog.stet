@@ -21,6 +21,7 @@ pub type Time = units.Time
 pub type Seconds = units.Seconds
 pub type Degrees = units.Degrees
 pub type Temperature = units.Temperature
+pub type SensorRange = units.SensorRange
 pub type Period = units.Period
 pub type Span = span.Span
 pub type Spans = timeline.Spans
@@ -46,10 +47,18 @@ pub data Envelope { low: Temperature, high: Temperature }
 // The period that has every reading in it.
 pub const all_time: Period = Period { from: -time_limit, to: time_limit }
 
+// The range of a log that's given none.
+const any_temperature: SensorRange = SensorRange { lowest: -1000, highest: 1000 }
+
+claim every temperature: Temperature {
+  any_temperature.lowest <= temperature <= any_temperature.highest
+}
+
 const seconds_per_hour = 3600
 
 pub type CuringLog {
   pub readonly interval: Interval,
+  pub readonly range: SensorRange,
   latest: Time,  // When the last reading was taken, or the start of time if there's been none.
   timeline: Timeline,
   history: ProofOnly<List<Reading>>,  // Every reading so far. It takes no memory.
@@ -63,6 +72,9 @@ pub type CuringLog {
   claim every i in 1..@history.size { @history[i - 1].end <= @history[i].start }
   claim every reading in @history { reading.end - reading.start <= @interval }
 
+  // Nothing that the sensor can't have read is in the log.
+  claim every reading in @history { @range.lowest <= reading.temperature <= @range.highest }
+
 // A reading wasn't later than the one before it. Taking it would count the same time twice.
 pub data OutOfOrder { at: Time, latest: Time }
 
@@ -72,14 +84,28 @@ OutOfOrder is Shown {
   }
 }
 
-// Allocates all the memory that the log will ever use.
-pub fn CuringLog.new(capacity: Capacity, interval: Interval) -> CuringLog {
-  claim result.history.size == 0 and result.interval == interval
+// A reading was outside the sensor's range, so the sensor can't have read it.
+pub data OutOfRange { at: Time, temperature: Temperature }
+
+OutOfRange is Shown {
+  fn text(self) -> Text {
+    "a reading of {@temperature} at {@at} is outside the sensor's range"
+  }
+}
+
+// Allocates all the memory that the log will ever use. It will refuse a reading outside `range`.
+pub fn CuringLog.new(
+  capacity: Capacity,
+  interval: Interval,
+  range: SensorRange = any_temperature,
+) -> CuringLog {
+  claim result.history.size == 0 and result.interval == interval and result.range == range
   claim result.timeline.capacity() == capacity
   claim terminates
 
   CuringLog {
     interval,
+    range,
     latest: -time_limit,
     timeline: Timeline.new(capacity),
     history: proof_only([]),
@@ -88,10 +114,13 @@ pub fn CuringLog.new(capacity: Capacity, interval: Interval) -> CuringLog {
 
 // Adds a reading that was taken at `at`. It stands for the time since the last one, but for no more
 // than one interval, so the rest of a longer wait is a gap that earns nothing.
-pub fn CuringLog.record(edit self, at: Time, temperature: Temperature) fails OutOfOrder {
-  claim fails == (at <= old @latest)
+pub fn CuringLog.record(edit self, at: Time, temperature: Temperature)
+    fails OutOfOrder | OutOfRange {
+  claim fails == (at <= old @latest or temperature < @range.lowest or temperature > @range.highest)
+  claim (fails OutOfOrder) == (at <= old @latest)
   claim if fails { identical(self, old self) }
   claim if fails OutOfOrder(problem) { problem.at == at and problem.latest == @latest }
+  claim if fails OutOfRange(problem) { problem.at == at and problem.temperature == temperature }
   claim if succeeds {
     start = max(old @latest, at - @interval)
     @latest == at and @history == old @history + [Reading { start, end: at, temperature }]
@@ -105,10 +134,12 @@ pub fn CuringLog.record(edit self, at: Time, temperature: Temperature) fails Out
   }
 
   claim @interval == old @interval and @timeline.capacity() == (old @timeline).capacity()
+  claim @range == old @range
   claim never allocates
   claim terminates
 
   if at <= @latest { fail OutOfOrder { at, latest: @latest } }
+  if not @range.lowest <= temperature <= @range.highest { fail OutOfRange { at, temperature } }
   reading = Reading { start: max(@latest, at - @interval), end: at, temperature }
   newest = Span.of(reading)
   spec unfitted = @timeline.spans + [newest]

@@ -48,7 +48,7 @@ test "a repeated or earlier reading is refused, and changes nothing" {
   var log = hourly(2, [10, 20])
   at = each(7200, 7199, -5)
   var refusal: OutOfOrder? = none
-  log.record(at, 90) catch problem { refusal = problem }
+  log.record(at, 90) catch OutOfOrder(problem) { refusal = problem }
   expect refusal == OutOfOrder { at, latest: 7200 }
   expect log.spans().list() == hourly(2, [10, 20]).spans().list() and log.latest == 7200
 
@@ -165,4 +165,58 @@ test "a period from outside is checked" {
   expect Period.of(-(1 << 40), 1 << 40) == all_time
   expect Period.of(6, 5) is none
   expect Period.of(0, (1 << 40) + 1) is none and Period.of(Int.min_value(), 0) is none
+}
+
+const probe = SensorRange { lowest: -40, highest: 90 }
+
+test "a reading outside the sensor's range is refused, and earns nothing" {
+  var log = CuringLog(4, 3600, range: probe)
+  log.record(1 * 3600, 20)
+  expect log.record(2 * 3600, 999.9) fails OutOfRange { at: 7200, temperature: 999.9 }
+  log.record(3 * 3600, 20)
+  expect log.degree_hours(all_time, 0) == exactly(40)
+  expect log.envelope(all_time) == Envelope { low: 20, high: 20 }
+
+  expect hourly(4, [20, 999.9, 20]).degree_hours(all_time, 0) == exactly(1039.9)
+  expect "{OutOfRange { at: 1, temperature: 999.9 }}"
+    == "a reading of 999.90 at 1 is outside the sensor's range"
+}
+
+test "both ends of the range are believed, even at the time of a refused reading" {
+  var log = CuringLog(4, 3600, range: probe)
+  expect log.record(3600, 90.01) fails OutOfRange { at: 3600, temperature: 90.01 }
+  log.record(3600, 90)
+  expect log.record(7200, -40.01) fails OutOfRange { at: 7200, temperature: -40.01 }
+  log.record(7200, -40)
+
+  // This one is both out of order and out of range.
+  expect log.record(7200, 999.9) fails OutOfOrder { at: 7200, latest: 7200 }
+  expect log.spans().list().sum(each => each.readings) == 2
+  expect log.envelope(all_time) == Envelope { low: -40, high: 90 }
+}
+
+test "the reading after a refused one stands for the time since the last that was taken" {
+  var log = CuringLog(4, 600, range: probe)
+  log.record(600, 20)
+  expect log.record(each(900, all_time.to), 200) fails OutOfRange { .. }
+  log.record(1200, 20)
+  expect log.spans().map(each => (each.start, each.end)) == [(0, 600), (600, 1200)]
+}
+
+test "a range may be one temperature" {
+  var log = CuringLog(4, 3600, range: SensorRange { lowest: 20, highest: 20 })
+  expect log.record(3600, each(19.99, 20.01)) fails OutOfRange { .. }
+  expect log.record(3600, 20) succeeds
+}
+
+test "a log without a range believes any temperature" {
+  expect hourly(2, [-1000, 1000]).envelope(all_time) == Envelope { low: -1000, high: 1000 }
+}
+
+test "a range from outside is checked" {
+  expect SensorRange.of(-40, 90) == probe
+  expect SensorRange.of(5, 5) == SensorRange { lowest: 5, highest: 5 }
+  expect SensorRange.of(-1000, 1000) == SensorRange { lowest: -1000, highest: 1000 }
+  expect SensorRange.of(5.01, 5) is none
+  expect SensorRange.of(0, 1000.01) is none and SensorRange.of(-1000.01, 0) is none
 }

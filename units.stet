@@ -15,6 +15,19 @@ pub type Degrees = Decimal(2)
 // Celsius or Fahrenheit, so long as a log's readings and bases all use the same one.
 pub type Temperature = Degrees where -1000 <= it <= 1000
 
+// The temperatures that a sensor can have read, including both ends.
+pub data SensorRange { lowest: Temperature, highest: Temperature } where lowest <= highest
+
+// For temperatures from outside. It's none if either is out of range, or if `lowest` is above
+// `highest`.
+pub fn SensorRange.of(lowest: Degrees, highest: Degrees) -> SensorRange? {
+  claim (result is not none) == (-1000 <= lowest <= highest <= 1000)
+  claim if result is some(range) { range.lowest == lowest and range.highest == highest }
+
+  if highest < lowest { return none }
+  SensorRange { lowest: try Temperature.of(lowest), highest: try Temperature.of(highest) }
+}
+
 // A temperature that held from `start` up to `end`.
 pub data Reading { start: Time, end: Time, temperature: Temperature } where start < end
 

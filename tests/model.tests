@@ -1,7 +1,8 @@
 // Compares the package with a plain version that keeps every reading, and shares none of its code.
 
 import curelog {
-  CuringLog, DegreeHours, Degrees, Interval, OutOfOrder, Period, Temperature, Time, all_time,
+  CuringLog, DegreeHours, Degrees, Interval, OutOfOrder, OutOfRange, Period, SensorRange,
+  Temperature, Time, all_time,
 }
 import random
 
@@ -114,6 +115,30 @@ test "so they are for any times and temperatures, in order or not" (
       latest = at
     } else {
       expect log.record(at, temperature) fails OutOfOrder { .. }
+    }
+
+    expect summaries(log) == plain.groups.map(group => summary(group))
+  }
+}
+
+test "a log with a range is the plain version of the readings that are in it" (
+  capacity: FewSpans,
+  interval: Interval,
+  range: SensorRange,
+  readings: List<(Time, Temperature)>,
+  is_sorted: Bool,
+) {
+  var log = CuringLog(capacity, interval, range: range), plain = PlainLog { capacity, interval }
+  var latest = all_time.from
+  for (at, temperature) in if is_sorted { readings.sorted_by(each => each.0) } else { readings } {
+    if at <= latest {
+      expect log.record(at, temperature) fails OutOfOrder { .. }
+    } else if temperature < range.lowest or temperature > range.highest {
+      expect log.record(at, temperature) fails OutOfRange { .. }
+    } else {
+      log.record(at, temperature)
+      plain.record(at, temperature.units)
+      latest = at
     }
 
     expect summaries(log) == plain.groups.map(group => summary(group))
