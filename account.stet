@@ -46,11 +46,11 @@ internal spec fn adds_up(spans: [Span], readings: [Reading]) -> Bool {
       == readings.sum(each => each.temperature.units * (each.end - each.start))
 }
 
-internal spec fn accounts_for(spans: [Span], readings: [Reading]) -> Bool {
+internal spec fn accounts_for(spans: [Span], readings: [Reading], log_base: Temperature?) -> Bool {
   bounds_warmth(spans, readings)
     and holds_each(spans, readings)
     and adds_up(spans, readings)
-    and divides(spans, readings)
+    and divides(spans, readings, log_base)
 }
 
 internal proof fn adding_keeps_account(
@@ -58,9 +58,10 @@ internal proof fn adding_keeps_account(
   readings: [Reading],
   span: Span,
   reading: Reading,
+  log_base: Temperature?,
 ) {
-  require accounts_for(spans, readings), span.is_just(reading)
-  claim accounts_for(spans + [span], readings + [reading])
+  require accounts_for(spans, readings, log_base), span.is_just(reading, log_base)
+  claim accounts_for(spans + [span], readings + [reading], log_base)
 
   prove every period: Period {
     every base: Temperature {
@@ -68,10 +69,10 @@ internal proof fn adding_keeps_account(
         and span.most(period, base) == reading.warmth(period, base)
     }
   } by {
-    lone_is_exact(span, reading, period, base)
+    lone_is_exact(span, reading, log_base, period, base)
   }
 
-  adding_divides(spans, readings, span, reading)
+  adding_divides(spans, readings, span, reading, log_base)
 }
 
 proof fn merging_widens(after: [Span], before: [Span], at: Int, period: Period, base: Temperature) {
@@ -87,9 +88,15 @@ proof fn merged_sum(after: [Span], before: [Span], at: Int, f: fn(Span) -> Int) 
   claim after.sum(f) == before.sum(f) - f(before[at]) - f(before[at + 1]) + f(after[at])
 }
 
-proof fn merging_keeps_account(after: [Span], before: [Span], at: Int, readings: [Reading]) {
-  require merges(after, before, at), accounts_for(before, readings)
-  claim accounts_for(after, readings)
+proof fn merging_keeps_account(
+  after: [Span],
+  before: [Span],
+  at: Int,
+  readings: [Reading],
+  log_base: Temperature?,
+) {
+  require merges(after, before, at), accounts_for(before, readings, log_base)
+  claim accounts_for(after, readings, log_base)
 
   prove every period: Period {
     every base: Temperature {
@@ -103,7 +110,7 @@ proof fn merging_keeps_account(after: [Span], before: [Span], at: Int, readings:
   merged_sum(after, before, at, span => span.readings)
   merged_sum(after, before, at, span => span.recorded)
   merged_sum(after, before, at, span => span.sum)
-  merging_divides(after, before, at, readings)
+  merging_divides(after, before, at, readings, log_base)
 }
 
 internal proof fn fitting_keeps_account(
@@ -111,12 +118,13 @@ internal proof fn fitting_keeps_account(
   before: [Span],
   capacity: Int,
   readings: [Reading],
+  log_base: Temperature?,
 ) {
-  require is_fitted(after, before, capacity), accounts_for(before, readings)
-  claim accounts_for(after, readings)
+  require is_fitted(after, before, capacity), accounts_for(before, readings, log_base)
+  claim accounts_for(after, readings, log_base)
 
   if range_list(0, capacity).first_where(at => merges(after, before, at)) is some(at) {
-    merging_keeps_account(after, before, at, readings)
+    merging_keeps_account(after, before, at, readings, log_base)
   }
 }
 
@@ -164,11 +172,12 @@ internal proof fn no_doubt_in_full(
   readings: [Reading],
   period: Period,
   base: Temperature,
+  log_base: Temperature?,
 ) {
-  require divides(spans, readings)
+  require divides(spans, readings, log_base)
   claim if all_count_in_full(readings, period, base) { total_doubt(spans, period, base) == 0 }
 
   // Each span's ends and low are those of readings, so it's inside the period and not below the
   // base.
-  spans_are_drawn_from(spans, readings)
+  spans_are_drawn_from(spans, readings, log_base)
 }

@@ -59,11 +59,12 @@ const seconds_per_hour = 3600
 pub type CuringLog {
   pub readonly interval: Interval,
   pub readonly range: SensorRange,
+  pub readonly base: Temperature?,  // Each span keeps exactly what it earned above this.
   latest: Time,  // When the last reading was taken, or the start of time if there's been none.
   timeline: Timeline,
   history: ProofOnly<List<Reading>>,  // Every reading so far. It takes no memory.
 }
-  claim accounts_for(@timeline.spans, @history)
+  claim accounts_for(@timeline.spans, @history, @base)
   claim @timeline.spans.size == min(@history.size, @timeline.capacity())
   claim @latest == (@timeline.spans.last()?.end else -time_limit)
   claim @latest == (@history.last()?.end else -time_limit)
@@ -93,19 +94,23 @@ OutOfRange is Shown {
   }
 }
 
-// Allocates all the memory that the log will ever use. It will refuse a reading outside `range`.
+// Allocates all the memory that the log will ever use. It will refuse a reading outside `range`,
+// and keep an exact count of the degree-hours above `base`.
 pub fn CuringLog.new(
   capacity: Capacity,
   interval: Interval,
   range: SensorRange = any_temperature,
+  base: Temperature? = none,
 ) -> CuringLog {
-  claim result.history.size == 0 and result.interval == interval and result.range == range
+  claim result.history.size == 0 and result.interval == interval
+  claim result.range == range and result.base == base
   claim result.timeline.capacity() == capacity
   claim terminates
 
   CuringLog {
     interval,
     range,
+    base,
     latest: -time_limit,
     timeline: Timeline.new(capacity),
     history: proof_only([]),
@@ -129,25 +134,31 @@ pub fn CuringLog.record(edit self, at: Time, temperature: Temperature)
   // The reading gets a span of its own. If that's one too many, the pair that loses the least
   // merges.
   claim if succeeds {
-    newest = Span.of(@history[@history.size - 1])
+    newest = Span.of(@history[@history.size - 1], @base)
     is_fitted(@timeline.spans, old @timeline.spans + [newest], @timeline.capacity())
   }
 
   claim @interval == old @interval and @timeline.capacity() == (old @timeline).capacity()
-  claim @range == old @range
+  claim @range == old @range and @base == old @base
   claim never allocates
   claim terminates
 
   if at <= @latest { fail OutOfOrder { at, latest: @latest } }
   if not @range.lowest <= temperature <= @range.highest { fail OutOfRange { at, temperature } }
   reading = Reading { start: max(@latest, at - @interval), end: at, temperature }
-  newest = Span.of(reading)
+  newest = Span.of(reading, @base)
   spec unfitted = @timeline.spans + [newest]
-  proof account.adding_keeps_account(@timeline.spans, @history, newest, reading)
+  proof account.adding_keeps_account(@timeline.spans, @history, newest, reading, @base)
   prove every each in @timeline.spans { each.end <= @latest }
   @timeline.add(newest)
   @history = proof_only(@history + [reading])
-  proof account.fitting_keeps_account(@timeline.spans, unfitted, @timeline.capacity(), @history)
+  proof account.fitting_keeps_account(
+    @timeline.spans,
+    unfitted,
+    @timeline.capacity(),
+    @history,
+    @base,
+  )
   @latest = at
 }
 
@@ -157,7 +168,7 @@ pub fn CuringLog.spans(self) -> Spans {
   claim result.remaining() == @timeline.spans and is_in_order(result.remaining())
 
   // Each sums up its own run of the readings, and every reading's time is in exactly one.
-  claim divides(result.remaining(), @history)
+  claim divides(result.remaining(), @history, @base)
   claim every reading in @history {
     result.remaining().count(each => each.start < reading.end and reading.start < each.end) == 1
   } by {
@@ -225,7 +236,7 @@ pub fn CuringLog.degree_hours(self, period: Period, base: Temperature) -> Bounds
   proof permutation_sum(spans, @timeline.spans, each => each.least(period, base))
   proof permutation_sum(spans, @timeline.spans, each => each.most(period, base))
   proof account.totals_are_within_doubt(@timeline.spans, period, base)
-  proof account.no_doubt_in_full(@timeline.spans, @history, period, base)
+  proof account.no_doubt_in_full(@timeline.spans, @history, period, base, @base)
 
   // This is the only rounding, and it's outward.
   Bounds {
@@ -284,7 +295,7 @@ pub fn CuringLog.envelope(self, period: Period) -> Envelope? {
   }
 
   prove is_envelope_of(envelope, @timeline.spans, period)
-  proof extremes_were_read(@timeline.spans, @history, period)
+  proof extremes_were_read(@timeline.spans, @history, period, @base)
   envelope
 }
 

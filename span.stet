@@ -13,14 +13,16 @@ pub type Span {
   pub readonly low: Temperature,
   pub readonly high: Temperature,
   pub readonly sum: Int,  // Each one's temperature, in hundredths of a degree, times its seconds.
+  pub readonly earned: Int,  // Their warmth above the log's base, or 0 if the log has no base.
 }
   claim 1 <= @readings <= @recorded <= @end - @start
   claim @low <= @high
   claim if @readings == 1 { @low == @high and @recorded == @end - @start }
   claim @low.units * @recorded <= @sum <= @high.units * @recorded
+  claim 0 <= @earned <= 2000_00 * @recorded
 
-internal fn Span.of(reading: Reading) -> Span {
-  claim result.is_just(reading)
+internal fn Span.of(reading: Reading, log_base: Temperature?) -> Span {
+  claim result.is_just(reading, log_base)
 
   recorded = reading.end - reading.start
   Span {
@@ -31,6 +33,7 @@ internal fn Span.of(reading: Reading) -> Span {
     low: reading.temperature,
     high: reading.temperature,
     sum: reading.temperature.units * recorded,
+    earned: if log_base is some(base) { above(reading.temperature, base) * recorded } else { 0 },
   }
 }
 
@@ -46,6 +49,7 @@ internal fn Span.merged(self, later: Span) -> Span {
     low: min(@low, later.low),
     high: max(@high, later.high),
     sum: @sum + later.sum,
+    earned: @earned + later.earned,
   }
 }
 

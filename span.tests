@@ -1,7 +1,7 @@
 import ./units { Degrees }
 
-fn lone(start: Time, end: Time, temperature: Temperature) -> Span {
-  Span.of(Reading { start, end, temperature })
+fn lone(start: Time, end: Time, temperature: Temperature, base: Temperature? = none) -> Span {
+  Span.of(Reading { start, end, temperature }, base)
 }
 
 test "a merged span has the low, the high and the sum of its readings" {
@@ -10,6 +10,12 @@ test "a merged span has the low, the high and the sum of its readings" {
   expect span.recorded == 100 and span.unrecorded() == 10
   expect span.low == -3 and span.high == 31
   expect span.sum == 2050 * 60 - 300 * 30 + 3100 * 10
+}
+
+test "a merged span has what its readings earned above the log's base" {
+  expect lone(0, 60, 20.5, 10).merged(lone(60, 90, -3, 10)).merged(lone(100, 110, 31, 10)).earned
+    == 1050 * 60 + 2100 * 10
+  expect lone(0, 60, 20.5).merged(lone(60, 90, -3)).earned == 0
 }
 
 test "merging equal temperatures loses nothing" {

@@ -30,7 +30,7 @@ internal fn Timeline.new(capacity: Size) -> Timeline {
   require 1 <= capacity <= 1 << 32
   claim result.spans.size == 0 and result.capacity() == capacity
 
-  unused = Span.of(Reading { start: 0, end: 1, temperature: 0 })
+  unused = Span.of(Reading { start: 0, end: 1, temperature: 0 }, log_base: none)
   Timeline {
     slots: List.filled(capacity, unused),
     chain: Chain.new(capacity),

@@ -58,3 +58,9 @@ internal spec fn Reading.warmth(self, period: Period, base: Temperature) -> Int 
   seconds = min(@end, period.to) - max(@start, period.from)
   if seconds > 0 and @temperature > base { seconds * (@temperature.units - base.units) } else { 0 }
 }
+
+// What a log with this base counts for the whole of a reading. One with no base counts nothing.
+internal spec fn Reading.earnings(self, log_base: Temperature?) -> Int {
+  base = log_base else return 0
+  @warmth(Period { from: @start, to: @end }, base)
+}

@@ -2,8 +2,13 @@
 
 part of curelog
 
-proof fn extremes_were_read(spans: [Span], readings: [Reading], period: Period) {
-  require accounts_for(spans, readings)
+proof fn extremes_were_read(
+  spans: [Span],
+  readings: [Reading],
+  period: Period,
+  log_base: Temperature?,
+) {
+  require accounts_for(spans, readings, log_base)
   claim every one in spans {
     was_read(one.low, readings, all_time) and was_read(one.high, readings, all_time)
   }
@@ -14,6 +19,6 @@ proof fn extremes_were_read(spans: [Span], readings: [Reading], period: Period) 
     }
   }
 
-  runs.spans_are_drawn_from(spans, readings)
+  runs.spans_are_drawn_from(spans, readings, log_base)
   account.one_each(spans)
 }

@@ -53,7 +53,7 @@ internal spec fn Span.doubt(self, period: Period, base: Temperature) -> Int {
   range * min(seconds, @recorded) + misplaced * max(0, @low.units - base.units)
 }
 
-internal spec fn Span.is_just(self, reading: Reading) -> Bool {
+internal spec fn Span.is_just(self, reading: Reading, log_base: Temperature?) -> Bool {
   @start == reading.start
     and @end == reading.end
     and @readings == 1
@@ -61,6 +61,7 @@ internal spec fn Span.is_just(self, reading: Reading) -> Bool {
     and @low == reading.temperature
     and @high == reading.temperature
     and @sum == reading.temperature.units * @recorded
+    and @earned == reading.earnings(log_base)
 }
 
 internal spec fn Span.is_merger_of(self, a: Span, b: Span) -> Bool {
@@ -72,10 +73,17 @@ internal spec fn Span.is_merger_of(self, a: Span, b: Span) -> Bool {
     and @low == min(a.low, b.low)
     and @high == max(a.high, b.high)
     and @sum == a.sum + b.sum
+    and @earned == a.earned + b.earned
 }
 
-internal proof fn lone_is_exact(span: Span, reading: Reading, period: Period, base: Temperature) {
-  require span.is_just(reading)
+internal proof fn lone_is_exact(
+  span: Span,
+  reading: Reading,
+  log_base: Temperature?,
+  period: Period,
+  base: Temperature,
+) {
+  require span.is_just(reading, log_base)
   claim span.least(period, base) == reading.warmth(period, base)
   claim span.most(period, base) == reading.warmth(period, base)
 

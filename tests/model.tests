@@ -58,11 +58,13 @@ fn summaries(log: CuringLog) -> List<Summary> {
 }
 
 // Gives both logs the same readings, of which some are early, late or after an outage. A narrow
-// spread of temperatures makes many pairs tie.
+// spread of temperatures makes many pairs tie. `check` is also given a log that has a base.
 fn run_with(edit rng: random.Rng, capacity: Int, readings: Int, check: fn(CuringLog, PlainLog)) {
   interval = [1, 7, 600, 3600][rng.below(4)]
   spread = [0, 1, 300, 100_000][rng.below(4)]
   var log = CuringLog(capacity, interval), plain = PlainLog { capacity, interval }
+  base = Degrees.units(rng.below(2 * spread + 1) - spread)
+  var log_with_base = CuringLog(capacity, interval, base: base)
   var at = rng.below(10_000) - 5000
   for _ in 0..readings {
     at += match rng.below(8) {
@@ -73,8 +75,10 @@ fn run_with(edit rng: random.Rng, capacity: Int, readings: Int, check: fn(Curing
 
     temperature = rng.below(2 * spread + 1) - spread
     log.record(at, Degrees.units(temperature)) catch _ { panic("the readings are in order") }
+    log_with_base.record(at, Degrees.units(temperature)) catch _ { panic("they're in order") }
     plain.record(at, temperature)
     check(log, plain)
+    check(log_with_base, plain)
   }
 }
 
@@ -200,6 +204,18 @@ test "the envelope is no wider than the spans that the period touches" (seed: u3
     envelope = log.envelope(period)
     expect envelope?.low.units == touched.map(span => span.low).min()
     expect envelope?.high.units == touched.map(span => span.high).max()
+  })
+}
+
+test "each span has what its readings earned above the log's base" (seed: u32) {
+  var rng = random.new(seed)
+  run(edit rng, (log, plain) => {
+    expect log.spans().map(span => span.earned)
+      == plain.groups.map(group => if log.base is some(base) {
+        warmth(group, base.units)
+      } else {
+        0
+      })
   })
 }
 
