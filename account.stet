@@ -10,25 +10,40 @@ internal spec fn true_warmth(readings: [Reading], period: Period, base: Temperat
   readings.sum(reading => reading.warmth(period, base))
 }
 
-internal spec fn total_least(spans: [Span], period: Period, base: Temperature) -> Int {
-  spans.sum(span => span.least(period, base))
+internal spec fn total_least(
+  spans: [Span],
+  period: Period,
+  base: Temperature,
+  log_base: Temperature?,
+) -> Int {
+  spans.sum(span => span.least(period, base, log_base))
 }
 
-internal spec fn total_most(spans: [Span], period: Period, base: Temperature) -> Int {
-  spans.sum(span => span.most(period, base))
+internal spec fn total_most(
+  spans: [Span],
+  period: Period,
+  base: Temperature,
+  log_base: Temperature?,
+) -> Int {
+  spans.sum(span => span.most(period, base, log_base))
 }
 
-internal spec fn total_doubt(spans: [Span], period: Period, base: Temperature) -> Int {
-  spans.sum(span => span.doubt(period, base))
+internal spec fn total_doubt(
+  spans: [Span],
+  period: Period,
+  base: Temperature,
+  log_base: Temperature?,
+) -> Int {
+  spans.sum(span => span.doubt(period, base, log_base))
 }
 
 internal spec fn total_recorded(spans: [Span]) -> Int { spans.sum(span => span.recorded) }
 
-internal spec fn bounds_warmth(spans: [Span], readings: [Reading]) -> Bool {
+internal spec fn bounds_warmth(spans: [Span], readings: [Reading], log_base: Temperature?) -> Bool {
   every period: Period {
     every base: Temperature {
-      total_least(spans, period, base) <= true_warmth(readings, period, base)
-        and true_warmth(readings, period, base) <= total_most(spans, period, base)
+      total_least(spans, period, base, log_base) <= true_warmth(readings, period, base)
+        and true_warmth(readings, period, base) <= total_most(spans, period, base, log_base)
     }
   }
 }
@@ -47,7 +62,7 @@ internal spec fn adds_up(spans: [Span], readings: [Reading]) -> Bool {
 }
 
 internal spec fn accounts_for(spans: [Span], readings: [Reading], log_base: Temperature?) -> Bool {
-  bounds_warmth(spans, readings)
+  bounds_warmth(spans, readings, log_base)
     and holds_each(spans, readings)
     and adds_up(spans, readings)
     and divides(spans, readings, log_base)
@@ -65,8 +80,8 @@ internal proof fn adding_keeps_account(
 
   prove every period: Period {
     every base: Temperature {
-      span.least(period, base) == reading.warmth(period, base)
-        and span.most(period, base) == reading.warmth(period, base)
+      span.least(period, base, log_base) == reading.warmth(period, base)
+        and span.most(period, base, log_base) == reading.warmth(period, base)
     }
   } by {
     lone_is_exact(span, reading, log_base, period, base)
@@ -75,12 +90,19 @@ internal proof fn adding_keeps_account(
   adding_divides(spans, readings, span, reading, log_base)
 }
 
-proof fn merging_widens(after: [Span], before: [Span], at: Int, period: Period, base: Temperature) {
+proof fn merging_widens(
+  after: [Span],
+  before: [Span],
+  at: Int,
+  period: Period,
+  base: Temperature,
+  log_base: Temperature?,
+) {
   require merges(after, before, at)
-  claim total_least(after, period, base) <= total_least(before, period, base)
-  claim total_most(after, period, base) >= total_most(before, period, base)
+  claim total_least(after, period, base, log_base) <= total_least(before, period, base, log_base)
+  claim total_most(after, period, base, log_base) >= total_most(before, period, base, log_base)
 
-  merger_widens(after[at], before[at], before[at + 1], period, base)
+  merger_widens(after[at], before[at], before[at + 1], period, base, log_base)
 }
 
 proof fn merged_sum(after: [Span], before: [Span], at: Int, f: fn(Span) -> Int) {
@@ -100,11 +122,11 @@ proof fn merging_keeps_account(
 
   prove every period: Period {
     every base: Temperature {
-      total_least(after, period, base) <= total_least(before, period, base)
-        and total_most(after, period, base) >= total_most(before, period, base)
+      total_least(after, period, base, log_base) <= total_least(before, period, base, log_base)
+        and total_most(after, period, base, log_base) >= total_most(before, period, base, log_base)
     }
   } by {
-    merging_widens(after, before, at, period, base)
+    merging_widens(after, before, at, period, base, log_base)
   }
 
   merged_sum(after, before, at, span => span.readings)
@@ -150,13 +172,18 @@ internal proof fn in_exactly_one(spans: [Span], reading: Reading) {
   if not holds(spans[spans.size - 1], reading) { in_exactly_one(spans[..spans.size - 1], reading) }
 }
 
-internal proof fn totals_are_within_doubt(spans: [Span], period: Period, base: Temperature) {
-  claim total_most(spans, period, base) - total_least(spans, period, base)
-    <= total_doubt(spans, period, base)
+internal proof fn totals_are_within_doubt(
+  spans: [Span],
+  period: Period,
+  base: Temperature,
+  log_base: Temperature?,
+) {
+  claim total_most(spans, period, base, log_base) - total_least(spans, period, base, log_base)
+    <= total_doubt(spans, period, base, log_base)
 
   if spans.last() is some(last) {
-    bounds_are_within_doubt(last, period, base)
-    totals_are_within_doubt(spans[..spans.size - 1], period, base)
+    bounds_are_within_doubt(last, period, base, log_base)
+    totals_are_within_doubt(spans[..spans.size - 1], period, base, log_base)
   }
 }
 
@@ -175,7 +202,9 @@ internal proof fn no_doubt_in_full(
   log_base: Temperature?,
 ) {
   require divides(spans, readings, log_base)
-  claim if all_count_in_full(readings, period, base) { total_doubt(spans, period, base) == 0 }
+  claim if all_count_in_full(readings, period, base) {
+    total_doubt(spans, period, base, log_base) == 0
+  }
 
   // Each span's ends and low are those of readings, so it's inside the period and not below the
   // base.

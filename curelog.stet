@@ -201,13 +201,13 @@ pub fn CuringLog.degree_hours(self, period: Period, base: Temperature) -> Bounds
   }
 
   // Otherwise each bound misses the truth only by what the spans have forgotten, and the rounding.
-  spec doubt = total_doubt(@timeline.spans, period, base)
+  spec doubt = total_doubt(@timeline.spans, period, base, @base)
   claim truth - doubt < (result.lower.units + 1) * 3600
   claim (result.upper.units - 1) * 3600 < truth + doubt
 
   // The bounds are those of the spans, added up and then rounded once.
-  claim result.lower.units == total_least(@timeline.spans, period, base).floor_div(3600)
-  claim result.upper.units == total_most(@timeline.spans, period, base).ceil_div(3600)
+  claim result.lower.units == total_least(@timeline.spans, period, base, @base).floor_div(3600)
+  claim result.upper.units == total_most(@timeline.spans, period, base, @base).ceil_div(3600)
   claim never allocates
   claim terminates
 
@@ -218,24 +218,24 @@ pub fn CuringLog.degree_hours(self, period: Period, base: Temperature) -> Bounds
   proof permutation_sum(spans, @timeline.spans, each => each.recorded)
   var least = 0, most = 0
   for at, each in spans {
-    invariant least == total_least(spans[..at], period, base) and least >= 0
-    invariant most == total_most(spans[..at], period, base)
+    invariant least == total_least(spans[..at], period, base, @base) and least >= 0
+    invariant most == total_most(spans[..at], period, base, @base)
     invariant if spans.all(one => one.readings == 1) { least == most }
     invariant max(least, most) <= 2000_00 * total_recorded(spans[..at]) and most >= 0
 
     prove total_recorded(spans[..at]) + each.recorded <= total_recorded(spans)
-    proof span.warmth_is_in_range(each, period, base)
-    proof span.untouched_has_none(each, period, base)
-    proof span.one_reading_has_no_range(each, period, base)
+    proof span.warmth_is_in_range(each, period, base, @base)
+    proof span.untouched_has_none(each, period, base, @base)
+    proof span.one_reading_has_no_range(each, period, base, @base)
     if not period.touches(each.start, each.end) { continue }
-    least += each.least_warmth(period, base)
-    most += each.most_warmth(period, base)
+    least += each.least_warmth(period, base, @base)
+    most += each.most_warmth(period, base, @base)
   }
 
   proof account.one_each(@timeline.spans)
-  proof permutation_sum(spans, @timeline.spans, each => each.least(period, base))
-  proof permutation_sum(spans, @timeline.spans, each => each.most(period, base))
-  proof account.totals_are_within_doubt(@timeline.spans, period, base)
+  proof permutation_sum(spans, @timeline.spans, each => each.least(period, base, @base))
+  proof permutation_sum(spans, @timeline.spans, each => each.most(period, base, @base))
+  proof account.totals_are_within_doubt(@timeline.spans, period, base, @base)
   proof account.no_doubt_in_full(@timeline.spans, @history, period, base, @base)
 
   // This is the only rounding, and it's outward.
@@ -255,7 +255,8 @@ pub fn CuringLog.has_reached(self, period: Period, base: Temperature, target: De
 
   // Nor is anybody kept waiting once the warmth is past the target by what the spans have
   // forgotten.
-  spec certain = true_warmth(@history, period, base) - total_doubt(@timeline.spans, period, base)
+  spec certain =
+    true_warmth(@history, period, base) - total_doubt(@timeline.spans, period, base, @base)
   claim if certain >= target.units * 3600 { result }
   claim never allocates
   claim terminates

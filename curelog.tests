@@ -1,6 +1,10 @@
 // A log with an interval of an hour, and a reading at the end of each hour that has one.
-fn hourly(capacity: Capacity, temperatures: [Temperature?]) -> CuringLog {
-  var log = CuringLog(capacity, 3600)
+fn hourly(
+  capacity: Capacity,
+  temperatures: [Temperature?],
+  base: Temperature? = none,
+) -> CuringLog {
+  var log = CuringLog(capacity, 3600, base: base)
   for hour, temperature in temperatures { log.record((hour + 1) * 3600, temperature else continue) }
   log
 }
@@ -219,4 +223,71 @@ test "a range from outside is checked" {
   expect SensorRange.of(-1000, 1000) == SensorRange { lowest: -1000, highest: 1000 }
   expect SensorRange.of(5.01, 5) is none
   expect SensorRange.of(0, 1000.01) is none and SensorRange.of(-1000.01, 0) is none
+}
+
+test "a merged span counts the log's base exactly, and any other as it would without one" {
+  log = hourly(1, [30, -10, 30, -10], base: 10)
+  expect log.degree_hours(all_time, 10) == exactly(40)
+  expect log.has_reached(all_time, 10, 40) and not log.has_reached(all_time, 10, 40.01)
+  expect log.degree_hours(all_time, 0) == Bounds { lower: 40, upper: 60 }
+  expect hourly(1, [30, -10, 30, -10]).degree_hours(all_time, 10) == Bounds { lower: 0, upper: 40 }
+}
+
+test "in a year of weather that swings about the log's base, a target stays reached" {
+  var log = CuringLog(48, 3600, base: 10), without_base = CuringLog(48, 3600)
+  for hour in 1..=365 * 24 {
+    temperature: Temperature = if (hour - 1) % 24 < 12 { 14 } else { 6 }
+    log.record(hour * 3600, temperature)
+    without_base.record(hour * 3600, temperature)
+    expect log.has_reached(all_time, 10, 2000) == (hour >= 992)
+  }
+
+  expect log.degree_hours(all_time, 10) == exactly(17_520)
+  expect without_base.degree_hours(all_time, 10) == Bounds { lower: 472, upper: 17_520 }
+  expect log.hours() == without_base.hours()
+}
+
+test "a span that the period cuts is bounded by its earnings" {
+  period = between_hours(1, 4)
+  expect hourly(1, [30, -10, 30, 30], base: 10).degree_hours(period, 10)
+    == Bounds { lower: 40, upper: 60 }
+  expect hourly(1, [30, -10, 30, 30]).degree_hours(period, 10).lower == 20
+
+  // Here it's the upper bound that gains.
+  expect hourly(1, [30, -10, 10, 10], base: 10).degree_hours(period, 10).upper == 20
+  expect hourly(1, [30, -10, 10, 10]).degree_hours(period, 10).upper == 40
+}
+
+test "a gap earns nothing above the log's base" {
+  log = hourly(1, [30, 0, none, none, none, none, none, none, 30], base: 10)
+  expect log.degree_hours(all_time, 10) == exactly(40)
+  expect log.degree_hours(between_hours(3, 8), 10).lower == 0
+}
+
+test "earnings are rounded outward, and only once" {
+  var log = CuringLog(each(1, 12), 600, base: 10)
+  for step in 1..=12 {
+    log.record(step * 600, if step % 2 == 1 { 10.01 } else { 5 })
+    if step == 10 {
+      expect log.degree_hours(all_time, 10) == Bounds { lower: 0, upper: 0.01 }
+    }
+  }
+
+  expect log.degree_hours(all_time, 10) == exactly(0.01)
+}
+
+test "the base needn't lie in the sensor's range" {
+  var log = CuringLog(1, 3600, range: SensorRange { lowest: 0, highest: 50 }, base: -10)
+  log.record(1 * 3600, 0)
+  expect log.record(2 * 3600, 60) fails OutOfRange { at: 7200, temperature: 60 }
+  log.record(3 * 3600, 50)
+  expect log.degree_hours(all_time, -10) == exactly(70)
+}
+
+test "the most extreme earnings, over all of time, don't overflow" {
+  var log = CuringLog(each(1, 2), 1 << 40, base: -1000)
+  log.record(0, 1000)
+  log.record(1 << 40, 1000)
+  expect log.degree_hours(all_time, -1000).lower == 1_221_679_586_417.77
+  expect log.degree_hours(Period { from: 0, to: 3600 }, -1000) == exactly(2000)
 }

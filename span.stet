@@ -77,41 +77,53 @@ internal fn Span.merge_loss(self, later: Span) -> Int {
 }
 
 // "Warmth" is the degrees above the base, added up over time. It's counted exactly, in hundredths
-// of a degree times seconds.
+// of a degree times seconds. A span knows its whole warmth above the log's base, and can only bound
+// it above any other.
 
 // The least warmth that this span's readings can have had during the period.
-internal fn Span.least_warmth(self, period: Period, base: Temperature) -> Int {
-  claim result == @least(period, base)
+internal fn Span.least_warmth(
+  self,
+  period: Period,
+  base: Temperature,
+  log_base: Temperature?,
+) -> Int {
+  proved require @agrees_with(log_base)
+  claim result == @least(period, base, log_base)
   claim never panics
 
-  if period.covers(@start, @end) { return max(0, @sum - base.units * @recorded) }
+  in_all = if log_base == base { @earned } else { @sum - base.units * @recorded }
+  if period.covers(@start, @end) { return max(0, in_all) }
 
   // At worst, all of the gaps fall inside the period.
   inside = max(0, period.overlap(@start, @end) - @unrecorded())
 
   // The time inside was no colder than the low, and the time outside no hotter than the high.
-  max(
-    inside * above(@low, base),
-    @sum - base.units * @recorded - (@recorded - inside) * above(@high, base),
-  )
+  max(inside * above(@low, base), in_all - (@recorded - inside) * above(@high, base))
 }
 
 // The most warmth that this span's readings can have had during the period.
-internal fn Span.most_warmth(self, period: Period, base: Temperature) -> Int {
-  claim result == @most(period, base)
+internal fn Span.most_warmth(
+  self,
+  period: Period,
+  base: Temperature,
+  log_base: Temperature?,
+) -> Int {
+  proved require @agrees_with(log_base)
+  claim result == @most(period, base, log_base)
   claim never panics
 
   proof ceiling_is_in_range(self, base)
-  if period.covers(@start, @end) { return @most_in_all(base) }
+  in_all = if log_base == base { @earned } else { @most_in_all(base) }
+  if period.covers(@start, @end) { return in_all }
 
   // At best, all of the gaps fall outside the period.
   inside = min(period.overlap(@start, @end), @recorded)
 
   // The time inside was no hotter than the high, and the time outside no colder than the low.
-  min(inside * above(@high, base), @most_in_all(base) - (@recorded - inside) * above(@low, base))
+  min(inside * above(@high, base), in_all - (@recorded - inside) * above(@low, base))
 }
 
-// The most warmth that the whole span can have had.
+// The most warmth that the whole span can have had, going by its low, its high and its sum.
 fn Span.most_in_all(self, base: Temperature) -> Int {
   claim result == @ceiling(base)
   claim never panics

@@ -40,8 +40,15 @@ test "the longest and widest merger doesn't overflow" {
   expect lone(-limit, 0, -1000).merge_loss(lone(0, limit, 1000)) == 200_000 * 2 * limit
 }
 
-fn Span.warmth(self, from: Time, to: Time, base: Temperature) -> (Int, Int) {
-  (@least_warmth(Period { from, to }, base), @most_warmth(Period { from, to }, base))
+fn Span.warmth(
+  self,
+  from: Time,
+  to: Time,
+  base: Temperature,
+  log_base: Temperature? = none,
+) -> (Int, Int) {
+  period = Period { from, to }
+  (@least_warmth(period, base, log_base), @most_warmth(period, base, log_base))
 }
 
 test "a lone reading's warmth is exact for any period" {
@@ -81,10 +88,10 @@ fn every_history() -> List<History> {
   }))
 }
 
-fn span_of(history: History) -> Span? {
+fn span_of(history: History, base: Temperature? = none) -> Span? {
   var span: Span? = none
   for second, hundredths in history {
-    reading = lone(second, second + 1, Degrees.units(hundredths else continue))
+    reading = lone(second, second + 1, Degrees.units(hundredths else continue), base)
     span = if span is some(earlier) { earlier.merged(reading) } else { reading }
   }
 
@@ -99,5 +106,18 @@ test "the bounds hold for every short history" {
     warmth = history[from..to].sum(hundredths => max(0, (hundredths else base) - base))
     (least, most) = span.warmth(from, to, Degrees.units(base))
     expect least <= warmth <= most
+  }
+}
+
+test "so they do above the log's base, where they're no looser, and exact for the whole span" {
+  (from, to) = each((0, 5), (0, 2), (1, 4), (2, 3), (3, 5))
+  base = Degrees.units(each(-1..=3))
+  for history in every_history() {
+    span = span_of(history, base) else continue
+    warmth = history[from..to].sum(hundredths => max(0, (hundredths else base.units) - base.units))
+    (least, most) = span.warmth(from, to, base, log_base: base)
+    (plain_least, plain_most) = span.warmth(from, to, base)
+    expect plain_least <= least <= warmth <= most <= plain_most
+    if from <= span.start and span.end <= to { expect least == most }
   }
 }

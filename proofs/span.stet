@@ -5,17 +5,27 @@ part of span
 
 // The bounds that the code works out, in exact arithmetic and without its shortcuts.
 
-internal spec fn Span.least(self, period: Period, base: Temperature) -> Int {
+internal spec fn Span.least(
+  self,
+  period: Period,
+  base: Temperature,
+  log_base: Temperature?,
+) -> Int {
   inside = @least_inside(period)
-  max(
-    inside * excess(@low, base),
-    @sum - base.units * @recorded - (@recorded - inside) * excess(@high, base),
-  )
+  in_all = if log_base == base { @earned } else { @sum - base.units * @recorded }
+  max(inside * excess(@low, base), in_all - (@recorded - inside) * excess(@high, base))
 }
 
-internal spec fn Span.most(self, period: Period, base: Temperature) -> Int {
+internal spec fn Span.most(self, period: Period, base: Temperature, log_base: Temperature?) -> Int {
   inside = @most_inside(period)
-  min(inside * excess(@high, base), @ceiling(base) - (@recorded - inside) * excess(@low, base))
+  in_all = if log_base == base { @earned } else { @ceiling(base) }
+  min(inside * excess(@high, base), in_all - (@recorded - inside) * excess(@low, base))
+}
+
+// The span's earnings are within the bounds that its other fields give for the log's base.
+internal spec fn Span.agrees_with(self, log_base: Temperature?) -> Bool {
+  base = log_base else return true
+  @sum - base.units * @recorded <= @earned <= @ceiling(base)
 }
 
 spec fn Span.ceiling(self, base: Temperature) -> Int {
@@ -38,14 +48,20 @@ spec fn excess(temperature: Temperature, base: Temperature) -> Int {
 
 // How far apart a span's bounds may be. This is worked out from what the span has forgotten, and
 // not from the bounds, so it would catch bounds that were needlessly wide.
-internal spec fn Span.doubt(self, period: Period, base: Temperature) -> Int {
+internal spec fn Span.doubt(
+  self,
+  period: Period,
+  base: Temperature,
+  log_base: Temperature?,
+) -> Int {
   seconds = min(@end, period.to) - max(@start, period.from)
   range = @high.units - @low.units
   if seconds <= 0 or base >= @high { return 0 }
 
-  // Of a whole span, all that's unknown is how much of its time was below the base.
+  // Of a whole span, all that's unknown is how much of its time was below the base. That
+  // doesn't matter for the log's own.
   if seconds == @end - @start {
-    return if base <= @low { 0 } else { range * @recorded / 4 }
+    return if base <= @low or log_base == base { 0 } else { range * @recorded / 4 }
   }
 
   // Of a part, it's also unknown which readings and which gaps were in that part.
@@ -84,31 +100,54 @@ internal proof fn lone_is_exact(
   base: Temperature,
 ) {
   require span.is_just(reading, log_base)
-  claim span.least(period, base) == reading.warmth(period, base)
-  claim span.most(period, base) == reading.warmth(period, base)
+  claim span.least(period, base, log_base) == reading.warmth(period, base)
+  claim span.most(period, base, log_base) == reading.warmth(period, base)
 
   prove span.least_inside(period) == span.most_inside(period)
   prove reading.warmth(period, base) == span.most_inside(period) * excess(span.low, base)
 }
 
-internal proof fn one_reading_has_no_range(span: Span, period: Period, base: Temperature) {
-  claim if span.readings == 1 { span.least(period, base) == span.most(period, base) }
+internal proof fn one_reading_has_no_range(
+  span: Span,
+  period: Period,
+  base: Temperature,
+  log_base: Temperature?,
+) {
+  claim if span.readings == 1 {
+    span.least(period, base, log_base) == span.most(period, base, log_base)
+  }
 }
 
-internal proof fn untouched_has_none(span: Span, period: Period, base: Temperature) {
+internal proof fn untouched_has_none(
+  span: Span,
+  period: Period,
+  base: Temperature,
+  log_base: Temperature?,
+) {
   claim if min(span.end, period.to) <= max(span.start, period.from) {
-    span.least(period, base) == 0 and span.most(period, base) == 0
+    span.least(period, base, log_base) == 0 and span.most(period, base, log_base) == 0
   }
 }
 
 // No temperature is more than 2000 degrees above any base.
-internal proof fn warmth_is_in_range(span: Span, period: Period, base: Temperature) {
-  claim 0 <= span.least(period, base) <= 2000_00 * span.recorded
-  claim 0 <= span.most(period, base) <= 2000_00 * span.recorded
+internal proof fn warmth_is_in_range(
+  span: Span,
+  period: Period,
+  base: Temperature,
+  log_base: Temperature?,
+) {
+  claim 0 <= span.least(period, base, log_base) <= 2000_00 * span.recorded
+  claim 0 <= span.most(period, base, log_base) <= 2000_00 * span.recorded
 }
 
-internal proof fn bounds_are_within_doubt(span: Span, period: Period, base: Temperature) {
-  claim span.most(period, base) - span.least(period, base) <= span.doubt(period, base)
+internal proof fn bounds_are_within_doubt(
+  span: Span,
+  period: Period,
+  base: Temperature,
+  log_base: Temperature?,
+) {
+  claim span.most(period, base, log_base) - span.least(period, base, log_base)
+    <= span.doubt(period, base, log_base)
 
   seconds = min(span.end, period.to) - max(span.start, period.from)
   if seconds == span.end - span.start {
@@ -149,10 +188,19 @@ proof fn ceiling_is_in_range(span: Span, base: Temperature) {
   }
 }
 
-internal proof fn merger_widens(both: Span, a: Span, b: Span, period: Period, base: Temperature) {
+internal proof fn merger_widens(
+  both: Span,
+  a: Span,
+  b: Span,
+  period: Period,
+  base: Temperature,
+  log_base: Temperature?,
+) {
   require both.is_merger_of(a, b)
-  claim both.least(period, base) <= a.least(period, base) + b.least(period, base)
-  claim both.most(period, base) >= a.most(period, base) + b.most(period, base)
+  claim both.least(period, base, log_base)
+    <= a.least(period, base, log_base) + b.least(period, base, log_base)
+  claim both.most(period, base, log_base)
+    >= a.most(period, base, log_base) + b.most(period, base, log_base)
 
   lows = (excess(both.low, base), excess(a.low, base), excess(b.low, base))
   highs = (excess(both.high, base), excess(a.high, base), excess(b.high, base))
