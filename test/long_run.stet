@@ -1,7 +1,7 @@
 // Runs ten years of readings, at one a minute and with outages, through logs of several sizes. Each
 // is checked against totals that are kept here as the readings go by, and then its next mergers
 // are.
-import curelog { CuringLog, Degrees, Period }
+import curelog { CuringLog, Degrees, OutOfRange, Period, SensorRange, all_time }
 import random
 
 const minutes = 10 * 365 * 24 * 60
@@ -40,6 +40,33 @@ fn check(capacity: curelog.Capacity) {
   )
 
   check_mergers(edit log, edit rng)
+}
+
+// The same weather through a log with both settings, and a sensor that now and then reads 999.9.
+fn check_settings(capacity: curelog.Capacity) {
+  range = SensorRange { lowest: -40, highest: 90 }
+  var log = CuringLog(capacity, 60, range, base: Degrees.units(base)), rng = random.new(capacity)
+  var faults = 0, refused = 0, warmth = 0
+  for minute in 1..=minutes {
+    if minute % 100_000 < 700 { continue }
+    var hundredths = 2 * (minute % 1440 - 720).abs() + rng.below(30)
+    if rng.below(1000) == 0 {
+      hundredths = 999_90
+      faults += 1
+    } else {
+      warmth += max(0, hundredths - base) * 60
+    }
+
+    log.record(minute * 60, Degrees.units(hundredths)) catch OutOfRange(_) { refused += 1 }
+  }
+
+  if refused != faults { panic("the wrong readings were refused") }
+  bounds = log.degree_hours(all_time, Degrees.units(base))
+  if bounds.lower.units != warmth / 3600 or bounds.upper.units != warmth.ceil_div(3600) {
+    panic("the degree-hours above the log's base aren't exact")
+  }
+
+  Console.print("{capacity} spans, with both settings: {bounds.lower} to {bounds.upper}")
 }
 
 // What a merger's loss depends on.
@@ -89,5 +116,8 @@ fn check_mergers(edit log: CuringLog, edit rng: random.Rng) {
 }
 
 fn main() {
-  for capacity in [1, 64, 65_536] { check(capacity) }
+  for capacity in [1, 64, 65_536] {
+    check(capacity)
+    check_settings(capacity)
+  }
 }

@@ -229,3 +229,52 @@ test "merging loses none of the total above a base that no reading is below" (se
     expect bounds.upper.units == (warmth(all, base) + 3599) / 3600
   })
 }
+
+// The least that one span may add to the lower bound above the log's base, and the most that it may
+// add to the upper.
+fn limits(group: [Sample], period: Period, base: Int) -> (Int, Int) {
+  Summary { start, end, high, .. } = summary(group)
+  inside = min(end, period.to) - max(start, period.from)
+  if inside <= 0 { return (0, 0) }
+
+  earned = warmth(group, base)
+  (max(0, earned - max(0, high - base) * (end - start - inside)), earned)
+}
+
+test "above the log's base, any period's bounds are right, and keep to the spans' earnings" (
+  seed: u32,
+) {
+  var rng = random.new(seed), picks = random.new(Int(seed) + 1)
+  run(edit rng, (log, plain) => {
+    base = log.base else return
+    for period in [pick_period(edit picks, plain.during(all_time)), all_time] {
+      truth = warmth(plain.during(period), base.units)
+      least = plain.groups.sum(group => limits(group, period, base.units).0)
+      most = plain.groups.sum(group => limits(group, period, base.units).1)
+      bounds = log.degree_hours(period, base)
+      expect least / 3600 <= bounds.lower.units <= truth / 3600
+      expect (truth + 3599) / 3600 <= bounds.upper.units <= (most + 3599) / 3600
+    }
+  })
+}
+
+test "a base at setup loosens no bound, and changes no answer about another base" (seed: u32) {
+  var rng = random.new(seed), picks = random.new(Int(seed) + 1)
+  run(edit rng, (log, plain) => {
+    base = log.base else return
+    all = plain.during(all_time)
+    var without_base = CuringLog(plain.capacity, plain.interval)
+    for sample in all {
+      without_base.record(sample.end, Degrees.units(sample.temperature)) catch _ {
+        panic("the readings are in order")
+      }
+    }
+
+    period = pick_period(edit picks, all)
+    (bounds, usual) = (log.degree_hours(period, base), without_base.degree_hours(period, base))
+    expect usual.lower <= bounds.lower and bounds.upper <= usual.upper
+
+    other = if base > 0 { base - 0.01 } else { base + 0.01 }
+    expect log.degree_hours(period, other) == without_base.degree_hours(period, other)
+  })
+}
