@@ -3,7 +3,9 @@
 
 import ./merging { is_fitted, is_in_order, merges }
 import ./runs { adding_divides, divides, holds, merging_divides, spans_are_drawn_from }
-import ./span { Span, bounds_are_within_doubt, lone_is_exact, merger_widens }
+import ./span {
+  Span, bounds_are_within_doubt, earnings_tighten, lone_is_exact, merger_agrees, merger_widens,
+}
 import ./units { Period, Reading, Temperature, time_limit }
 
 internal spec fn true_warmth(readings: [Reading], period: Period, base: Temperature) -> Int {
@@ -37,6 +39,15 @@ internal spec fn total_doubt(
   spans.sum(span => span.doubt(period, base, log_base))
 }
 
+// What the spans that the period touches earned above the log's base.
+internal spec fn total_earned(spans: [Span], period: Period) -> Int {
+  spans.sum(span => span.earned_if_touched(period))
+}
+
+internal spec fn total_surely_earned(spans: [Span], period: Period, base: Temperature) -> Int {
+  spans.sum(span => span.surely_earned(period, base))
+}
+
 internal spec fn total_recorded(spans: [Span]) -> Int { spans.sum(span => span.recorded) }
 
 internal spec fn bounds_warmth(spans: [Span], readings: [Reading], log_base: Temperature?) -> Bool {
@@ -66,6 +77,7 @@ internal spec fn accounts_for(spans: [Span], readings: [Reading], log_base: Temp
     and holds_each(spans, readings)
     and adds_up(spans, readings)
     and divides(spans, readings, log_base)
+    and spans.all(span => span.agrees_with(log_base))
 }
 
 internal proof fn adding_keeps_account(
@@ -129,6 +141,7 @@ proof fn merging_keeps_account(
     merging_widens(after, before, at, period, base, log_base)
   }
 
+  merger_agrees(after[at], before[at], before[at + 1], log_base)
   merged_sum(after, before, at, span => span.readings)
   merged_sum(after, before, at, span => span.recorded)
   merged_sum(after, before, at, span => span.sum)
@@ -178,6 +191,7 @@ internal proof fn totals_are_within_doubt(
   base: Temperature,
   log_base: Temperature?,
 ) {
+  require spans.all(span => span.agrees_with(log_base))
   claim total_most(spans, period, base, log_base) - total_least(spans, period, base, log_base)
     <= total_doubt(spans, period, base, log_base)
 
@@ -187,10 +201,42 @@ internal proof fn totals_are_within_doubt(
   }
 }
 
-// Every reading is wholly in the period, and none is below the base.
-internal spec fn all_count_in_full(readings: [Reading], period: Period, base: Temperature) -> Bool {
+internal proof fn earnings_tighten_totals(
+  spans: [Span],
+  period: Period,
+  base: Temperature,
+  log_base: Temperature?,
+) {
+  require spans.all(span => span.agrees_with(log_base))
+
+  spec least = total_least(spans, period, base, log_base)
+  spec most = total_most(spans, period, base, log_base)
+  claim total_least(spans, period, base, none) <= least
+  claim most <= total_most(spans, period, base, none)
+  claim if log_base == base {
+    total_surely_earned(spans, period, base) <= least and most <= total_earned(spans, period)
+  } else {
+    least == total_least(spans, period, base, none)
+      and most == total_most(spans, period, base, none)
+  }
+
+  if spans.last() is some(last) {
+    earnings_tighten(last, period, base, log_base)
+    earnings_tighten_totals(spans[..spans.size - 1], period, base, log_base)
+  }
+}
+
+// Every reading is wholly in the period, and none is below the base unless it's the log's own.
+internal spec fn all_count_in_full(
+  readings: [Reading],
+  period: Period,
+  base: Temperature,
+  log_base: Temperature?,
+) -> Bool {
   every each in readings {
-    period.from <= each.start and each.end <= period.to and base <= each.temperature
+    period.from <= each.start
+      and each.end <= period.to
+      and (base <= each.temperature or log_base == base)
   }
 }
 
@@ -202,11 +248,11 @@ internal proof fn no_doubt_in_full(
   log_base: Temperature?,
 ) {
   require divides(spans, readings, log_base)
-  claim if all_count_in_full(readings, period, base) {
+  claim if all_count_in_full(readings, period, base, log_base) {
     total_doubt(spans, period, base, log_base) == 0
   }
 
-  // Each span's ends and low are those of readings, so it's inside the period and not below the
-  // base.
+  // Each span's ends and low are those of readings, so it's inside the period, and is below the
+  // base only if a reading is.
   spans_are_drawn_from(spans, readings, log_base)
 }

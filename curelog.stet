@@ -6,8 +6,8 @@ pub module
 must not panic
 
 import ./account {
-  accounts_for, all_count_in_full, total_doubt, total_least, total_most, total_recorded,
-  true_warmth,
+  accounts_for, all_count_in_full, total_doubt, total_earned, total_least, total_most,
+  total_recorded, total_surely_earned, true_warmth,
 }
 import ./merging { is_fitted, is_in_order }
 import ./runs { divides }
@@ -175,8 +175,14 @@ pub fn CuringLog.spans(self) -> Spans {
     account.in_exactly_one(@timeline.spans, reading)
   }
 
+  // None has a temperature that the sensor can't have read.
+  claim every each in result.remaining() {
+    @range.lowest <= each.low and each.high <= @range.highest
+  }
+
   claim never allocates
 
+  proof runs.spans_are_drawn_from(@timeline.spans, @history, @base)
   @timeline.in_order()
 }
 
@@ -194,16 +200,30 @@ pub fn CuringLog.degree_hours(self, period: Period, base: Temperature) -> Bounds
   // Until memory has run out, only the rounding separates the bounds.
   claim if @history.size <= @timeline.capacity() { result.upper.units - result.lower.units <= 1 }
 
-  // However much has merged, that's also so of the whole history, above a base that it never fell
-  // below.
-  claim if all_count_in_full(@history, period, base) {
-    result.upper.units - result.lower.units <= 1
+  // However much has merged, that's also so of the whole history, above the log's base or one that
+  // it never fell below.
+  claim if all_count_in_full(@history, period, base, @base) {
+    result.upper.units - result.lower.units <= 1 and truth < (result.lower.units + 1) * 3600
   }
 
   // Otherwise each bound misses the truth only by what the spans have forgotten, and the rounding.
   spec doubt = total_doubt(@timeline.spans, period, base, @base)
   claim truth - doubt < (result.lower.units + 1) * 3600
   claim (result.upper.units - 1) * 3600 < truth + doubt
+
+  // Above the log's base, each span keeps to what it earned.
+  claim if @base == base {
+    result.lower.units >= total_surely_earned(@timeline.spans, period, base).floor_div(3600)
+      and result.upper.units <= total_earned(@timeline.spans, period).ceil_div(3600)
+  }
+
+  // The spans' earnings never loosen a bound, and make no difference above any other base.
+  spec usual_lower = total_least(@timeline.spans, period, base, none).floor_div(3600)
+  spec usual_upper = total_most(@timeline.spans, period, base, none).ceil_div(3600)
+  claim usual_lower <= result.lower.units and result.upper.units <= usual_upper
+  claim if @base != base {
+    result.lower.units == usual_lower and result.upper.units == usual_upper
+  }
 
   // The bounds are those of the spans, added up and then rounded once.
   claim result.lower.units == total_least(@timeline.spans, period, base, @base).floor_div(3600)
@@ -236,6 +256,7 @@ pub fn CuringLog.degree_hours(self, period: Period, base: Temperature) -> Bounds
   proof permutation_sum(spans, @timeline.spans, each => each.least(period, base, @base))
   proof permutation_sum(spans, @timeline.spans, each => each.most(period, base, @base))
   proof account.totals_are_within_doubt(@timeline.spans, period, base, @base)
+  proof account.earnings_tighten_totals(@timeline.spans, period, base, @base)
   proof account.no_doubt_in_full(@timeline.spans, @history, period, base, @base)
 
   // This is the only rounding, and it's outward.
@@ -246,7 +267,8 @@ pub fn CuringLog.degree_hours(self, period: Period, base: Temperature) -> Bounds
 }
 
 // Whether it's certain that the period earned `target` degree-hours above `base`. A later merger
-// can turn a yes into a no, though the yes was right, so keep it if you'll need it.
+// can turn a yes into a no, though the yes was right, so keep it if you'll need it. That never
+// happens for `all_time` above the log's base.
 pub fn CuringLog.has_reached(self, period: Period, base: Temperature, target: DegreeHours) -> Bool {
   claim result == (@degree_hours(period, base).lower >= target)
 
@@ -258,6 +280,12 @@ pub fn CuringLog.has_reached(self, period: Period, base: Temperature, target: De
   spec certain =
     true_warmth(@history, period, base) - total_doubt(@timeline.spans, period, base, @base)
   claim if certain >= target.units * 3600 { result }
+
+  // For all time, above the log's base, nobody is kept waiting at all.
+  claim if @base == base and period == all_time {
+    result == (true_warmth(@history, period, base) >= target.units * 3600)
+  }
+
   claim never allocates
   claim terminates
 

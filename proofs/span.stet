@@ -69,6 +69,18 @@ internal spec fn Span.doubt(
   range * min(seconds, @recorded) + misplaced * max(0, @low.units - base.units)
 }
 
+// The limits that NOTES.md puts on a span's bounds above the log's base. Both are its earnings if
+// it's wholly inside the period.
+
+internal spec fn Span.surely_earned(self, period: Period, base: Temperature) -> Int {
+  outside = @end - @start - max(0, min(@end, period.to) - max(@start, period.from))
+  max(0, @earned - max(0, @high.units - base.units) * outside)
+}
+
+internal spec fn Span.earned_if_touched(self, period: Period) -> Int {
+  if max(@start, period.from) < min(@end, period.to) { @earned } else { 0 }
+}
+
 internal spec fn Span.is_just(self, reading: Reading, log_base: Temperature?) -> Bool {
   @start == reading.start
     and @end == reading.end
@@ -113,6 +125,7 @@ internal proof fn one_reading_has_no_range(
   base: Temperature,
   log_base: Temperature?,
 ) {
+  require span.agrees_with(log_base)
   claim if span.readings == 1 {
     span.least(period, base, log_base) == span.most(period, base, log_base)
   }
@@ -124,9 +137,12 @@ internal proof fn untouched_has_none(
   base: Temperature,
   log_base: Temperature?,
 ) {
+  require span.agrees_with(log_base)
   claim if min(span.end, period.to) <= max(span.start, period.from) {
     span.least(period, base, log_base) == 0 and span.most(period, base, log_base) == 0
   }
+
+  ceiling_is_in_range(span, base)
 }
 
 // No temperature is more than 2000 degrees above any base.
@@ -136,6 +152,7 @@ internal proof fn warmth_is_in_range(
   base: Temperature,
   log_base: Temperature?,
 ) {
+  require span.agrees_with(log_base)
   claim 0 <= span.least(period, base, log_base) <= 2000_00 * span.recorded
   claim 0 <= span.most(period, base, log_base) <= 2000_00 * span.recorded
 }
@@ -146,6 +163,7 @@ internal proof fn bounds_are_within_doubt(
   base: Temperature,
   log_base: Temperature?,
 ) {
+  require span.agrees_with(log_base)
   claim span.most(period, base, log_base) - span.least(period, base, log_base)
     <= span.doubt(period, base, log_base)
 
@@ -157,6 +175,31 @@ internal proof fn bounds_are_within_doubt(
     low = excess(span.low, base)
     prove (most - least) * low <= min(span.end - span.start - span.recorded, span.recorded) * low
   }
+}
+
+internal proof fn earnings_tighten(
+  span: Span,
+  period: Period,
+  base: Temperature,
+  log_base: Temperature?,
+) {
+  require span.agrees_with(log_base)
+
+  spec least = span.least(period, base, log_base)
+  spec most = span.most(period, base, log_base)
+  claim span.least(period, base, none) <= least and most <= span.most(period, base, none)
+  claim if log_base == base {
+    span.surely_earned(period, base) <= least and most <= span.earned_if_touched(period)
+  } else {
+    least == span.least(period, base, none) and most == span.most(period, base, none)
+  }
+
+  ceiling_is_in_range(span, base)
+
+  // Without this step, the search takes several seconds.
+  outside = span.end - span.start - max(0, min(span.end, period.to) - max(span.start, period.from))
+  high = excess(span.high, base)
+  prove (span.recorded - span.least_inside(period)) * high <= outside * high
 }
 
 // With the base inside its range, a span can't have been much warmer than a steady one of its mean.
@@ -212,6 +255,13 @@ internal proof fn merger_widens(
   more_time_and_hotter(most, highs)
   less_time_and_colder((both.recorded - most.0, a.recorded - most.1, b.recorded - most.2), lows)
   ceiling_grows(both, a, b, base)
+}
+
+internal proof fn merger_agrees(both: Span, a: Span, b: Span, log_base: Temperature?) {
+  require both.is_merger_of(a, b), a.agrees_with(log_base), b.agrees_with(log_base)
+  claim both.agrees_with(log_base)
+
+  if log_base is some(base) { ceiling_grows(both, a, b, base) }
 }
 
 // In these two, each triple is for a merged span and then for its two parts.
