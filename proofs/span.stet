@@ -115,7 +115,6 @@ internal proof fn lone_is_exact(
   claim span.least(period, base, log_base) == reading.warmth(period, base)
   claim span.most(period, base, log_base) == reading.warmth(period, base)
 
-  prove span.least_inside(period) == span.most_inside(period)
   prove reading.warmth(period, base) == span.most_inside(period) * excess(span.low, base)
 }
 
@@ -193,8 +192,6 @@ internal proof fn earnings_tighten(
   } else {
     least == span.least(period, base, none) and most == span.most(period, base, none)
   }
-
-  ceiling_is_in_range(span, base)
 
   // Without this step, the search takes several seconds.
   outside = span.end - span.start - max(0, min(span.end, period.to) - max(span.start, period.from))

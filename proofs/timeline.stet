@@ -53,5 +53,6 @@ proof fn best_loses_least(by_slot: [Offer], spans: [Span], order: [Slot], at: In
   require by_slot[order[at]].loss <= loss(spans[spans.size - 1], span)
   claim at < spans.size - 1 and loses_least(spans + [span], at)
 
+  // The heap breaks a tie by `start`, which is the order of the spans too.
   prove every i in 0..at { spans[i].start < spans[at].start }
 }
