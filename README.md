@@ -29,16 +29,37 @@ fn main() {
 }
 ```
 
+Setup has two optional settings, and either can be given without the other. `range` is the
+temperatures to believe, and `base` is one base to count exactly, however often the spans merge.
+
+```stet
+import site/curelog { CuringLog, OutOfRange, SensorRange, all_time }
+
+const hour = 3600
+
+fn main() {
+  range = SensorRange { lowest: -40, highest: 90 }
+  var log = CuringLog(capacity: 1, interval: hour, range, base: 10)
+  log.record(1 * hour, 30)
+  log.record(2 * hour, -10)
+  log.record(3 * hour, 999.9) catch OutOfRange(problem) { Log.line("{problem}") }
+  log.record(4 * hour, 30)
+
+  bounds = log.degree_hours(all_time, base: 10)
+  Console.print("{bounds.lower} to {bounds.upper}")  // 40.00 to 40.00
+}
+```
+
 demo/main.stet is a longer example, of a wall that cures for two weeks.
 
 | Call | What it does |
 |-|-|
-| `CuringLog(capacity, interval)` | Allocates room for `capacity` spans, at 92 bytes each. `interval` is the logger's, in seconds. |
-| `record(at, temperature)` | Adds a reading. It fails with `OutOfOrder`, and changes nothing, unless `at` is later than the last one. |
+| `CuringLog(capacity, interval, range, base)` | Allocates room for `capacity` spans, at 100 bytes each. `interval` is the logger's, in seconds. `range` and `base` may be left out. |
+| `record(at, temperature)` | Adds a reading. It fails with `OutOfOrder` unless `at` is later than the last one, and otherwise with `OutOfRange` if the temperature is outside the sensor's range. A refused reading changes nothing. |
 | `degree_hours(period, base)` | Returns a `lower` and an `upper` bound on the degree-hours above `base`. Time below the base counts as nothing. |
 | `has_reached(period, base, target)` | Says whether that lower bound is at least `target`. |
 | `envelope(period)` | Returns a `low` and a `high` for the period's readings, or none if it touches no span. |
-| `spans()` | Goes through the spans, oldest first. Each has `start`, `end`, `readings`, `recorded` (seconds), `low`, `high` and `sum` (hundredths of a degree times seconds). |
+| `spans()` | Goes through the spans, oldest first. Each has `start`, `end`, `readings`, `recorded` (seconds), `low`, `high`, `sum` and `earned` (above the log's base, or 0 without one). The last two are in hundredths of a degree times seconds. |
 
 - **A reading stands for the time since the one before it, up to one interval.** The rest of a longer
   wait is a gap. The first reading stands for the interval before it, so begin your periods at the
@@ -47,13 +68,20 @@ demo/main.stet is a longer example, of a wall that cures for two weeks.
   the period from 1:00 to 2:00 has the one taken at 2:00, and not the one taken at 1:00.
 - **Times** are whole seconds from any origin, within ±2^40, such as `Clock.now().seconds()`.
 - **Temperatures** are exact hundredths of a degree within ±1000, all in one scale. A number out of
-  range panics, so check one from outside with `Time.of(n)`, `Temperature.of(degrees)` or
-  `Period.of(from, to)`, which return none.
+  range panics, so check one from outside with `Time.of(n)`, `Temperature.of(degrees)`,
+  `Period.of(from, to)` or `SensorRange.of(lowest, highest)`, which return none.
+- **Both ends of a sensor's range are believed,** and the base needn't lie in it. A wrong reading
+  inside the range still counts.
+- **Give the base at setup if you know it.** A span that's wholly inside a period then counts
+  exactly what it earned above that base. You can still ask about other bases, but their lower
+  bounds can still stall or fall when the weather swings about them.
 - **The bounds are about the readings,** and not the concrete itself (see "Where the proofs stop").
-- **More spans give tighter bounds.** They're widest where the period cuts through a span, or the
-  base is between a span's low and high. The demo's 1,944 readings in 48 spans give 2279 to 2333.
+- **More spans give tighter bounds.** They're widest where the period cuts through a span, or a
+  base other than the log's is between a span's low and high. The demo's 1,944 readings in 48 spans,
+  with no base at setup, give 2279 to 2333.
 - **A merger can lower the lower bound,** so `has_reached` can say yes today and no next week. The
-  yes was right, so keep it, as the demo does.
+  yes was right, so keep it, as the demo does. That never happens for `all_time` above the log's
+  base.
 
 ## Speed
 `record` takes time in the logarithm of the capacity, and a query looks at each span once. On ten
@@ -66,27 +94,37 @@ years of readings at one a minute (`stet build bench/main.stet`), one core took:
 | 65,536 | 50 to 150 ns | 0.2 to 0.8 ms |
 
 ## What's proved
-These hold for every capacity and every sequence of readings. The *true* degree-hours are what you'd
-get by keeping every reading, and holding each one's temperature for the time that it stands for.
+These hold for every capacity and every sequence of readings, with or without either setting. The
+*true* degree-hours are what you'd get by keeping every reading that was taken, and holding each
+one's temperature for the time that it stands for.
 
 **The spans**
 - They never overlap, and `spans()` gives each of them once, oldest first.
-- Every reading is in exactly one span. Each span's start, end, count, recorded time, sum, low and
-  high are exactly those of its own run of readings.
+- Every reading that's taken is in exactly one span. Each span's start, end, count, recorded time,
+  sum, earnings, low and high are exactly those of its own run of readings.
 - Nothing merges while there's room. After that, each reading merges one neighboring pair, which is
   the one that loses the least, or the oldest of those that tie. The other spans stay as they were.
-- A reading is refused exactly when it isn't later than the last. Then nothing changes, and the
-  `OutOfOrder` has both times.
+- A reading is refused exactly when it isn't later than the last, or is outside the sensor's range.
+  Then nothing changes. If it isn't later, the failure is an `OutOfOrder` with both times, and
+  otherwise it's an `OutOfRange` with the reading's time and temperature.
+- No reading in the log, and no span's low or high, is outside the sensor's range.
 - No reading stands for more than an interval, or for a second that another one does.
 
 **The answers**
 - The true degree-hours, for any period and any base, lie within the bounds.
 - A period that no reading stands for has a lower bound of zero.
 - The bounds are at most 0.01 apart until the first merger. They're always that close for a period
-  that has the whole time of every reading, above a base that none is below.
+  that has the whole time of every reading, above the log's base or a base that none is below.
 - Otherwise each bound misses the truth by less than 0.01 plus the spans' *doubt* (see below).
+- Above the log's base, a span that the period touches adds at most its earnings to the upper bound.
+  To the lower bound it adds at least its earnings, less its high's height above the base times its
+  time outside the period. The totals are rounded outward, once.
+- No bound is looser than the same spans give without their earnings, and above any other base the
+  bounds are just those.
 - A target is reported as reached exactly when the lower bound reaches it. That's never before the
   true degree-hours have reached it, and always once they've passed it by the doubt.
+- For `all_time`, above the log's base, a target is reached exactly when the true degree-hours reach
+  it, and no later reading takes it back.
 - The envelope is exactly the lowest low and the highest high of the spans that the period touches,
   so none of the period's readings is outside it. Both were really read, and until the first merger
   they're among the period's own readings.
@@ -100,25 +138,26 @@ The doubt is the sum of what each span has forgotten. A span's range is its high
 | The span | Its doubt |
 |-|-|
 | Is outside the period, or its high is at or below the base | None |
-| Is wholly inside, and its low is at or above the base | None |
-| Is wholly inside, and the base is between its low and its high | A quarter of its range, times its recorded time |
+| Is wholly inside, and the base is the log's, or is at or below its low | None |
+| Is wholly inside, and another base is between its low and its high | A quarter of its range, times its recorded time |
 | Is cut by an end of the period | Its range times its time in the period, plus its low's height above the base times its unrecorded time. Neither time counts for more than its recorded time. |
 
 ## Where the proofs stop
 - **The concrete may have had less warmth than the lower bound.** A rise is credited from the
   reading before, so hourly readings of a steady rise from 10 to 50 degrees in ten hours give 220
   degree-hours above 10, where the concrete had 200. A shorter interval shrinks that. A faulty
-  sensor's reading, such as 999.9, counts like any other.
+  sensor's reading counts like any other if it's inside the range, or if the log was given none.
 - **It may also have had more than the upper bound,** which allows nothing for the time in a gap.
 - **The doubt can be large.** Nothing promises that it's small for a given capacity. Once each span
-  holds whole days, a base inside the daily swing can get a lower bound that stops rising, or is
-  zero, so a target may never be reported. In test/long_run.stet, 64 spans give 0 to 69,635 where
-  the truth is 20,805. Allow several spans for each day that you expect.
+  holds whole days, a base inside the daily swing that wasn't given at setup can get a lower bound
+  that stops rising, or is zero, so a target may never be reported. In test/long_run.stet, 64 spans
+  give 0 to 69,635 where the truth is 20,805. Give the base at setup, or allow several spans for
+  each day that you expect.
 - **What a reading stands for, and what a merger loses, are choices** (NOTES.md). The proofs show
   that the code follows them, and not that they're the best ones.
-- **A number that's out of range, or a period that ends before it begins, panics** in your code,
-  before the call begins. So check what comes from outside with `Time.of`, `Temperature.of` and
-  `Period.of`.
+- **A number beyond its type's range, or a backward period or sensor's range, panics** in your code,
+  before the call begins. That includes a reading beyond ±1000, whatever the sensor's range. So
+  check what comes from outside with `Time.of`, `Temperature.of`, `Period.of` and `SensorRange.of`.
 - **One time that's far in the future stops the log.** It's taken as the end of a long outage, and
   then every reading with the right time is refused. If your clock can leap, check it first.
 - **Setup can run out of memory.** The proofs assume that it doesn't, and they assume that Stet's
@@ -128,8 +167,12 @@ The doubt is the sum of what each span has forgotten. A span's range is its high
 
 ## What's only tested
 - That a merger's loss keeps useful detail: a daily swing doesn't let one span swallow later days.
-- The message of an `OutOfOrder`.
+- That two logs with the same readings, of which only one has a base, end up with the same spans
+  apart from their earnings. Each is proved to merge by the same rule, which doesn't use the base.
+- That a setting which is left out means no base, or any temperature.
+- The messages of an `OutOfOrder` and an `OutOfRange`.
 
 The proofs' own definitions could be wrong, so the tests also compare the package with a plain
 version that keeps every reading (tests/model.tests), with up to 152 spans. test/long_run.stet runs
 ten years of readings through up to 65,536 spans, and then checks 300 mergers against a full search.
+It runs the ten years again with both settings and a faulty sensor.
