@@ -67,8 +67,8 @@ demo/main.stet is a longer example, of a wall that cures for two weeks.
 - **A period's readings are those that stand for some of its time.** With a reading on each hour,
   the period from 1:00 to 2:00 has the one taken at 2:00, and not the one taken at 1:00.
 - **Times** are whole seconds from any origin, within ±2^40, such as `Clock.now().seconds()`.
-- **Temperatures** are exact hundredths of a degree within ±1000, all in one scale. A number out of
-  range panics, so check one from outside with `Time.of(n)`, `Temperature.of(degrees)`,
+- **Temperatures** are exact hundredths of a degree within ±1000, all in one scale. A number beyond
+  these limits panics, so check one from outside with `Time.of(n)`, `Temperature.of(degrees)`,
   `Period.of(from, to)` or `SensorRange.of(lowest, highest)`, which return none.
 - **Both ends of a sensor's range are believed,** and the base needn't lie in it. A wrong reading
   inside the range still counts.
