@@ -4,7 +4,9 @@
 None.
 
 ## Rules that must always hold
-These hold with or without a base or a sensor's range at setup.
+These hold with or without a base or a sensor's range at setup. They hold for a restored log too,
+counting the readings from before its save. Those taken after the save are lost, like any in an
+outage, so a restored log that's short of a target that was reported since hasn't taken it back.
 
 1. The true degree-hours, for any period and any base, lie within the bounds that I'm given.
 2. I'm told that a target is reached only when the lower bound reaches it.
@@ -12,7 +14,8 @@ These hold with or without a base or a sensor's range at setup.
    spans don't overlap, and I'm shown each one once, oldest first.
 4. Time without readings earns no credit.
 5. No reading that stands for time in a period is colder or hotter than that period's envelope says.
-6. After setup the log never allocates, however long the logger runs.
+6. After setup the log never allocates, however long the logger runs. Restoring is a way to set up.
+   It allocates for one log, and for nothing if it fails.
 7. When memory is full, the neighboring pair that merges is the one that loses the least.
 8. No call panics, whatever readings I give it, so long as each number is in its type's range.
 9. An answer is no vaguer than the spans make it: the bounds miss the truth only by what the spans
@@ -21,6 +24,12 @@ These hold with or without a base or a sensor's range at setup.
     are at most 0.01 apart, however long the logger runs. A target that's been reached for all time,
     above that base, is never taken back.
 11. A refused reading changes nothing, and no reading outside the sensor's range is ever in the log.
+12. A restored log is the log that was saved. It gives the same spans and answers, and goes on to
+    take, refuse and merge every later reading as that one would have.
+13. No bytes make restoring panic, or give a log on which a later call panics.
+14. A save that's cut short, or has any one byte changed, is always refused.
+15. The same settings and readings give the same bytes on every machine, whether or not the log was
+    restored along the way.
 
 ## Other rules
 - A reading stands for the time since the last one that was taken, up to one interval. The first
@@ -46,3 +55,11 @@ These hold with or without a base or a sensor's range at setup.
   turned away, as a backward period is. The base needn't lie in the range.
 - A reading outside the range is refused with its time and temperature, and a good one at the same
   time is then taken. One that's also out of order fails with `OutOfOrder`.
+- Bytes are blank only if every one that's given is 0, or every one is 255. A blank start with
+  anything else after it is damaged, and so is a mix of 0 and 255.
+- A span's low and high were each read for at least a second, so a saved sum or earnings that leaves
+  no room for one of them is damaged. So are any earnings in a save with no base.
+- A save is also damaged if a setting is one that setup wouldn't take, or if a byte that a save
+  leaves as zero isn't.
+- Of two places, only the time of the last reading decides between two sound saves, even if their
+  settings differ.
