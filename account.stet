@@ -4,9 +4,10 @@
 import ./merging { is_fitted, is_in_order, merges }
 import ./runs { adding_divides, divides, holds, merging_divides, spans_are_drawn_from }
 import ./span {
-  Span, bounds_are_within_doubt, earnings_tighten, lone_is_exact, merger_agrees, merger_widens,
+  Span, bounds_are_within_doubt, earnings_tighten, lone_is_exact, merger_agrees, merger_is_possible,
+  merger_widens, whole_is_its_earnings,
 }
-import ./units { Period, Reading, Temperature, time_limit }
+import ./units { Interval, Period, Reading, SensorRange, Temperature, time_limit }
 
 internal spec fn true_warmth(readings: [Reading], period: Period, base: Temperature) -> Int {
   readings.sum(reading => reading.warmth(period, base))
@@ -163,6 +164,32 @@ internal proof fn fitting_keeps_account(
   }
 }
 
+internal proof fn fitting_keeps_possible(
+  after: [Span],
+  before: [Span],
+  capacity: Int,
+  interval: Interval,
+  range: SensorRange,
+  log_base: Temperature?,
+) {
+  require is_fitted(after, before, capacity)
+  require every span in before { span.is_possible(interval, range, log_base) }
+  claim every span in after { span.is_possible(interval, range, log_base) }
+
+  if range_list(0, capacity).first_where(at => merges(after, before, at)) is some(at) {
+    merger_is_possible(after[at], before[at], before[at + 1], interval, range, log_base)
+  }
+}
+
+internal proof fn fitting_keeps_earnings(after: [Span], before: [Span], capacity: Int) {
+  require is_fitted(after, before, capacity)
+  claim after.sum(span => span.earned) == before.sum(span => span.earned)
+
+  if range_list(0, capacity).first_where(at => merges(after, before, at)) is some(at) {
+    merged_sum(after, before, at, span => span.earned)
+  }
+}
+
 // With as many spans as readings, nothing has been merged.
 internal proof fn one_each(spans: [Span]) {
   claim spans.sum(span => span.readings) >= spans.size
@@ -178,11 +205,20 @@ internal proof fn recorded_is_limited(spans: [Span]) {
   if spans.size > 0 { recorded_is_limited(spans[..spans.size - 1]) }
 }
 
-internal proof fn in_exactly_one(spans: [Span], reading: Reading) {
+proof fn in_exactly_one(spans: [Span], reading: Reading) {
   require is_in_order(spans), any span in spans { holds(span, reading) }
   claim spans.count(span => span.start < reading.end and reading.start < span.end) == 1
 
   if not holds(spans[spans.size - 1], reading) { in_exactly_one(spans[..spans.size - 1], reading) }
+}
+
+internal proof fn each_in_exactly_one(spans: [Span], readings: [Reading]) {
+  require is_in_order(spans), holds_each(spans, readings)
+  claim every reading in readings {
+    spans.count(span => span.start < reading.end and reading.start < span.end) == 1
+  } by {
+    in_exactly_one(spans, reading)
+  }
 }
 
 internal proof fn totals_are_within_doubt(
@@ -223,6 +259,17 @@ internal proof fn earnings_tighten_totals(
   if spans.last() is some(last) {
     earnings_tighten(last, period, base, log_base)
     earnings_tighten_totals(spans[..spans.size - 1], period, base, log_base)
+  }
+}
+
+internal proof fn all_earnings_count(spans: [Span], period: Period, base: Temperature) {
+  require period.from == -time_limit, period.to == time_limit
+  require spans.all(span => span.agrees_with(base))
+  claim total_least(spans, period, base, base) == spans.sum(span => span.earned)
+
+  if spans.last() is some(last) {
+    whole_is_its_earnings(last, period, base)
+    all_earnings_count(spans[..spans.size - 1], period, base)
   }
 }
 

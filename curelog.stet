@@ -19,18 +19,14 @@ part proofs/curelog
 
 pub type Time = units.Time
 pub type Seconds = units.Seconds
+pub type Interval = units.Interval
+pub type Capacity = units.Capacity
 pub type Degrees = units.Degrees
 pub type Temperature = units.Temperature
 pub type SensorRange = units.SensorRange
 pub type Period = units.Period
 pub type Span = span.Span
 pub type Spans = timeline.Spans
-
-// A number of spans. They're linked by 32-bit indexes.
-pub type Capacity = Int where 1 <= it <= 1 << 32
-
-// The seconds from one of the logger's readings to the next.
-pub type Interval = Seconds where it >= 1
 
 // Degrees above a base, times hours.
 pub type DegreeHours = Decimal(2)
@@ -62,19 +58,27 @@ pub type CuringLog {
   pub readonly base: Temperature?,  // Each span keeps exactly what it earned above this.
   latest: Time,  // When the last reading was taken, or the start of time if there's been none.
   timeline: Timeline,
-  history: ProofOnly<List<Reading>>,  // Every reading so far. It takes no memory.
 }
-  claim accounts_for(@timeline.spans, @history, @base)
-  claim @timeline.spans.size == min(@history.size, @timeline.capacity())
   claim @latest == (@timeline.spans.last()?.end else -time_limit)
-  claim @latest == (@history.last()?.end else -time_limit)
+  claim every each in @timeline.spans { each.is_possible(@interval, @range, @base) }
 
-  // No second is counted twice, and no reading stands for more than an interval.
-  claim every i in 1..@history.size { @history[i - 1].end <= @history[i].start }
-  claim every reading in @history { reading.end - reading.start <= @interval }
+// The log is a true account of these readings. A new log is one of none, and `record` adds each
+// that it takes. The claims about answers hold for any such readings, so they depend only on what
+// the log stores, and not on how it came by it.
+internal spec fn CuringLog.is_log_of(self, readings: [Reading]) -> Bool {
+  accounts_for(@timeline.spans, readings, @base)
+    and @timeline.spans.size == min(readings.size, @timeline.capacity())
+    and @latest == (readings.last()?.end else -time_limit)
+    and are_believable(readings, @interval, @range)
+}
 
-  // Nothing that the sensor can't have read is in the log.
-  claim every reading in @history { @range.lowest <= reading.temperature <= @range.highest }
+// No second is counted twice, no reading stands for more than an interval, and none is one that the
+// sensor can't have read.
+spec fn are_believable(readings: [Reading], interval: Interval, range: SensorRange) -> Bool {
+  (every i in 1..readings.size { readings[i - 1].end <= readings[i].start })
+    and (every reading in readings { reading.end - reading.start <= interval })
+    and (every reading in readings { range.lowest <= reading.temperature <= range.highest })
+}
 
 // A reading wasn't later than the one before it. Taking it would count the same time twice.
 pub data OutOfOrder { at: Time, latest: Time }
@@ -102,19 +106,12 @@ pub fn CuringLog.new(
   range: SensorRange = any_temperature,
   base: Temperature? = none,
 ) -> CuringLog {
-  claim result.history.size == 0 and result.interval == interval
+  claim result.is_log_of([]) and result.interval == interval
   claim result.range == range and result.base == base
   claim result.timeline.capacity() == capacity
   claim terminates
 
-  CuringLog {
-    interval,
-    range,
-    base,
-    latest: -time_limit,
-    timeline: Timeline.new(capacity),
-    history: proof_only([]),
-  }
+  CuringLog { interval, range, base, latest: -time_limit, timeline: Timeline.new(capacity) }
 }
 
 // Adds a reading that was taken at `at`. It stands for the time since the last one, but for no more
@@ -127,17 +124,21 @@ pub fn CuringLog.record(edit self, at: Time, temperature: Temperature)
   claim if fails OutOfOrder(problem) { problem.at == at and problem.latest == @latest }
   claim if fails OutOfRange(problem) { problem.at == at and problem.temperature == temperature }
   claim if succeeds {
-    start = max(old @latest, at - @interval)
-    @latest == at and @history == old @history + [Reading { start, end: at, temperature }]
+    taken = Reading { start: max(old @latest, at - @interval), end: at, temperature }
+    @latest == at and every readings: [Reading] {
+      if (old self).is_log_of(readings) { @is_log_of(readings + [taken]) }
+    }
   }
 
   // The reading gets a span of its own. If that's one too many, the pair that loses the least
   // merges.
   claim if succeeds {
-    newest = Span.of(@history[@history.size - 1], @base)
-    is_fitted(@timeline.spans, old @timeline.spans + [newest], @timeline.capacity())
+    taken = Reading { start: max(old @latest, at - @interval), end: at, temperature }
+    is_fitted(@timeline.spans, old @timeline.spans + [Span.of(taken, @base)], @timeline.capacity())
   }
 
+  // No earnings are ever lost.
+  claim @timeline.spans.sum(each => each.earned) >= (old @timeline.spans).sum(each => each.earned)
   claim @interval == old @interval and @timeline.capacity() == (old @timeline).capacity()
   claim @range == old @range and @base == old @base
   claim never allocates
@@ -147,18 +148,33 @@ pub fn CuringLog.record(edit self, at: Time, temperature: Temperature)
   if not @range.lowest <= temperature <= @range.highest { fail OutOfRange { at, temperature } }
   reading = Reading { start: max(@latest, at - @interval), end: at, temperature }
   newest = Span.of(reading, @base)
-  spec unfitted = @timeline.spans + [newest]
-  proof account.adding_keeps_account(@timeline.spans, @history, newest, reading, @base)
+  spec before = @timeline.spans
   prove every each in @timeline.spans { each.end <= @latest }
   @timeline.add(newest)
-  @history = proof_only(@history + [reading])
-  proof account.fitting_keeps_account(
+  proof account.fitting_keeps_possible(
     @timeline.spans,
-    unfitted,
+    before + [newest],
     @timeline.capacity(),
-    @history,
+    @interval,
+    @range,
     @base,
   )
+  proof account.fitting_keeps_earnings(@timeline.spans, before + [newest], @timeline.capacity())
+  prove every readings: [Reading] {
+    if accounts_for(before, readings, @base) {
+      accounts_for(@timeline.spans, readings + [reading], @base)
+    }
+  } by {
+    account.adding_keeps_account(before, readings, newest, reading, @base)
+    account.fitting_keeps_account(
+      @timeline.spans,
+      before + [newest],
+      @timeline.capacity(),
+      readings + [reading],
+      @base,
+    )
+  }
+
   @latest = at
 }
 
@@ -168,11 +184,18 @@ pub fn CuringLog.spans(self) -> Spans {
   claim result.remaining() == @timeline.spans and is_in_order(result.remaining())
 
   // Each sums up its own run of the readings, and every reading's time is in exactly one.
-  claim divides(result.remaining(), @history, @base)
-  claim every reading in @history {
-    result.remaining().count(each => each.start < reading.end and reading.start < each.end) == 1
+  claim every readings: [Reading] {
+    if @is_log_of(readings) { divides(result.remaining(), readings, @base) }
+  }
+
+  claim every readings: [Reading] {
+    if @is_log_of(readings) {
+      every reading in readings {
+        result.remaining().count(each => each.start < reading.end and reading.start < each.end) == 1
+      }
+    }
   } by {
-    account.in_exactly_one(@timeline.spans, reading)
+    account.each_in_exactly_one(@timeline.spans, readings)
   }
 
   // None has a temperature that the sensor can't have read.
@@ -182,39 +205,63 @@ pub fn CuringLog.spans(self) -> Spans {
 
   claim never allocates
 
-  proof runs.spans_are_drawn_from(@timeline.spans, @history, @base)
   @timeline.in_order()
 }
 
 // Bounds the degree-hours above `base` during a period. Time below the base, and time without
 // readings, count as nothing.
 pub fn CuringLog.degree_hours(self, period: Period, base: Temperature) -> Bounds {
-  spec truth = true_warmth(@history, period, base)
-  claim 0 <= result.lower.units * 3600 <= truth <= result.upper.units * 3600
+  claim result.lower >= 0
+  claim every readings: [Reading] {
+    if @is_log_of(readings) {
+      result.lower.units * 3600 <= true_warmth(readings, period, base) <= result.upper.units * 3600
+    }
+  }
 
   // Time without readings earns no credit.
-  claim if @history.all(reading => reading.end <= period.from or period.to <= reading.start) {
-    result.lower == 0
+  claim every readings: [Reading] {
+    is_outage = readings.all(reading => reading.end <= period.from or period.to <= reading.start)
+    if @is_log_of(readings) and is_outage { result.lower == 0 }
   }
 
   // Until memory has run out, only the rounding separates the bounds.
-  claim if @history.size <= @timeline.capacity() { result.upper.units - result.lower.units <= 1 }
+  claim every readings: [Reading] {
+    if @is_log_of(readings) and readings.size <= @timeline.capacity() {
+      result.upper.units - result.lower.units <= 1
+    }
+  }
 
   // However much has merged, that's also so of the whole history, above the log's base or one that
   // it never fell below.
-  claim if all_count_in_full(@history, period, base, @base) {
-    result.upper.units - result.lower.units <= 1 and truth < (result.lower.units + 1) * 3600
+  claim every readings: [Reading] {
+    if @is_log_of(readings) and all_count_in_full(readings, period, base, @base) {
+      result.upper.units - result.lower.units <= 1
+        and true_warmth(readings, period, base) < (result.lower.units + 1) * 3600
+    }
+  } by {
+    account.no_doubt_in_full(@timeline.spans, readings, period, base, @base)
   }
 
   // Otherwise each bound misses the truth only by what the spans have forgotten, and the rounding.
   spec doubt = total_doubt(@timeline.spans, period, base, @base)
-  claim truth - doubt < (result.lower.units + 1) * 3600
-  claim (result.upper.units - 1) * 3600 < truth + doubt
+  claim every readings: [Reading] {
+    truth = true_warmth(readings, period, base)
+    if @is_log_of(readings) {
+      truth - doubt < (result.lower.units + 1) * 3600
+        and (result.upper.units - 1) * 3600 < truth + doubt
+    }
+  }
 
   // Above the log's base, each span keeps to what it earned.
   claim if @base == base {
     result.lower.units >= total_surely_earned(@timeline.spans, period, base).floor_div(3600)
       and result.upper.units <= total_earned(@timeline.spans, period).ceil_div(3600)
+  }
+
+  claim if @base == base and period == all_time {
+    result.lower.units == @timeline.spans.sum(each => each.earned).floor_div(3600)
+  } by {
+    account.all_earnings_count(@timeline.spans, period, base)
   }
 
   // The spans' earnings never loosen a bound, and make no difference above any other base.
@@ -257,7 +304,6 @@ pub fn CuringLog.degree_hours(self, period: Period, base: Temperature) -> Bounds
   proof permutation_sum(spans, @timeline.spans, each => each.most(period, base, @base))
   proof account.totals_are_within_doubt(@timeline.spans, period, base, @base)
   proof account.earnings_tighten_totals(@timeline.spans, period, base, @base)
-  proof account.no_doubt_in_full(@timeline.spans, @history, period, base, @base)
 
   // This is the only rounding, and it's outward.
   Bounds {
@@ -273,17 +319,25 @@ pub fn CuringLog.has_reached(self, period: Period, base: Temperature, target: De
   claim result == (@degree_hours(period, base).lower >= target)
 
   // Nobody is told to strike the formwork of concrete that hasn't had its warmth.
-  claim if result { true_warmth(@history, period, base) >= target.units * 3600 }
+  claim every readings: [Reading] {
+    if @is_log_of(readings) and result {
+      true_warmth(readings, period, base) >= target.units * 3600
+    }
+  }
 
   // Nor is anybody kept waiting once the warmth is past the target by what the spans have
   // forgotten.
-  spec certain =
-    true_warmth(@history, period, base) - total_doubt(@timeline.spans, period, base, @base)
-  claim if certain >= target.units * 3600 { result }
+  spec doubt = total_doubt(@timeline.spans, period, base, @base)
+  claim every readings: [Reading] {
+    certain = true_warmth(readings, period, base) - doubt
+    if @is_log_of(readings) and certain >= target.units * 3600 { result }
+  }
 
   // For all time, above the log's base, nobody is kept waiting at all.
-  claim if @base == base and period == all_time {
-    result == (true_warmth(@history, period, base) >= target.units * 3600)
+  claim every readings: [Reading] {
+    if @is_log_of(readings) and @base == base and period == all_time {
+      result == (true_warmth(readings, period, base) >= target.units * 3600)
+    }
   }
 
   claim never allocates
@@ -295,9 +349,11 @@ pub fn CuringLog.has_reached(self, period: Period, base: Temperature, target: De
 // Bounds the readings that stand for some of a period's time, which leaves out one taken just as it
 // begins. It's none if the period touches no span, and says nothing about the temperature in a gap.
 pub fn CuringLog.envelope(self, period: Period) -> Envelope? {
-  claim every reading in @history {
-    if max(reading.start, period.from) < min(reading.end, period.to) {
-      result is some(found) and found.low <= reading.temperature <= found.high
+  claim every readings: [Reading] {
+    every reading in readings {
+      if @is_log_of(readings) and max(reading.start, period.from) < min(reading.end, period.to) {
+        result is some(found) and found.low <= reading.temperature <= found.high
+      }
     }
   }
 
@@ -305,9 +361,13 @@ pub fn CuringLog.envelope(self, period: Period) -> Envelope? {
   claim is_envelope_of(result, @timeline.spans, period)
 
   // So both were really read, and until memory has run out they stand for time in the period.
-  claim if result is some(found) {
-    during = if @history.size <= @timeline.capacity() { period } else { all_time }
-    was_read(found.low, @history, during) and was_read(found.high, @history, during)
+  claim every readings: [Reading] {
+    if @is_log_of(readings) and result is some(found) {
+      during = if readings.size <= @timeline.capacity() { period } else { all_time }
+      was_read(found.low, readings, during) and was_read(found.high, readings, during)
+    }
+  } by {
+    extremes_were_read(@timeline.spans, readings, period, @base)
   }
 
   claim never allocates
@@ -324,7 +384,6 @@ pub fn CuringLog.envelope(self, period: Period) -> Envelope? {
   }
 
   prove is_envelope_of(envelope, @timeline.spans, period)
-  proof extremes_were_read(@timeline.spans, @history, period, @base)
   envelope
 }
 

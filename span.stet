@@ -1,7 +1,7 @@
 // A span sums up a run of consecutive readings in a fixed amount of memory.
 
 import ./merging { loss }
-import ./units { Period, Reading, Seconds, Temperature, Time }
+import ./units { Interval, Period, Reading, Seconds, SensorRange, Temperature, Time }
 
 part proofs/span
 

@@ -10,6 +10,12 @@ pub type Time = Int where -time_limit <= it <= time_limit
 // A length of time in seconds, up to the whole range of Time.
 pub type Seconds = Int where 0 <= it <= 2 * time_limit
 
+// The seconds from one of the logger's readings to the next.
+pub type Interval = Seconds where it >= 1
+
+// A number of spans. They're linked by 32-bit indexes.
+pub type Capacity = Int where 1 <= it <= 1 << 32
+
 pub type Degrees = Decimal(2)
 
 // Celsius or Fahrenheit, so long as a log's readings and bases all use the same one.

@@ -28,6 +28,28 @@ internal spec fn Span.agrees_with(self, log_base: Temperature?) -> Bool {
   @sum - base.units * @recorded <= @earned <= @ceiling(base)
 }
 
+// What the spans of a log with these settings always meet. A span's low and high were each read for
+// at least a second, so its sum and its earnings have to leave room for both.
+internal spec fn Span.is_possible(
+  self,
+  interval: Interval,
+  range: SensorRange,
+  log_base: Temperature?,
+) -> Bool {
+  spread = @high.units - @low.units
+  range.lowest <= @low
+    and @high <= range.highest
+    and @recorded <= @readings * interval
+    and @low.units * @recorded + spread <= @sum <= @high.units * @recorded - spread
+    and @agrees_with(log_base)
+    and if log_base is some(base) {
+      excess(@high, base) <= @earned
+        and @sum - base.units * @recorded + excess(base, @low) <= @earned
+    } else {
+      @earned == 0
+    }
+}
+
 spec fn Span.ceiling(self, base: Temperature) -> Int {
   if base <= @low { return @sum - base.units * @recorded }
   if base >= @high { return 0 }
@@ -199,6 +221,11 @@ internal proof fn earnings_tighten(
   prove (span.recorded - span.least_inside(period)) * high <= outside * high
 }
 
+internal proof fn whole_is_its_earnings(span: Span, period: Period, base: Temperature) {
+  require span.agrees_with(base), period.from <= span.start, span.end <= period.to
+  claim span.least(period, base, base) == span.earned
+}
+
 // With the base inside its range, a span can't have been much warmer than a steady one of its mean.
 proof fn ceiling_is_near_the_mean(span: Span, base: Temperature) {
   require span.low < base < span.high
@@ -259,6 +286,21 @@ internal proof fn merger_agrees(both: Span, a: Span, b: Span, log_base: Temperat
   claim both.agrees_with(log_base)
 
   if log_base is some(base) { ceiling_grows(both, a, b, base) }
+}
+
+internal proof fn merger_is_possible(
+  both: Span,
+  a: Span,
+  b: Span,
+  interval: Interval,
+  range: SensorRange,
+  log_base: Temperature?,
+) {
+  require both.is_merger_of(a, b)
+  require a.is_possible(interval, range, log_base), b.is_possible(interval, range, log_base)
+  claim both.is_possible(interval, range, log_base)
+
+  merger_agrees(both, a, b, log_base)
 }
 
 // In these two, each triple is for a merged span and then for its two parts.
