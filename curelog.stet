@@ -11,6 +11,7 @@ import ./account {
 }
 import ./merging { is_fitted, is_in_order }
 import ./runs { divides }
+import ./saves { Settings }
 import ./span
 import ./timeline { Timeline }
 import ./units { Reading, time_limit }
@@ -98,6 +99,13 @@ OutOfRange is Shown {
   }
 }
 
+// A buffer had no room for a save, which takes `needed` bytes.
+pub data BufferTooSmall { needed: Size }
+
+BufferTooSmall is Shown {
+  fn text(self) -> Text { "the buffer is too small for a save of {@needed} bytes" }
+}
+
 // Allocates all the memory that the log will ever use. It will refuse a reading outside `range`,
 // and keep an exact count of the degree-hours above `base`.
 pub fn CuringLog.new(
@@ -113,6 +121,9 @@ pub fn CuringLog.new(
 
   CuringLog { interval, range, base, latest: -time_limit, timeline: Timeline.new(capacity) }
 }
+
+// The most spans that the log can hold.
+pub fn CuringLog.capacity(self) -> Capacity { @timeline.capacity() }
 
 // Adds a reading that was taken at `at`. It stands for the time since the last one, but for no more
 // than one interval, so the rest of a longer wait is a gap that earns nothing.
@@ -385,6 +396,33 @@ pub fn CuringLog.envelope(self, period: Period) -> Envelope? {
 
   prove is_envelope_of(envelope, @timeline.spans, period)
   envelope
+}
+
+// The bytes that a save takes, for any log of this capacity.
+pub fn save_size(capacity: Capacity) -> Size {
+  claim result <= 64 * capacity + 128
+
+  saves.size_for(capacity)
+}
+
+// Writes the log at the start of `buffer`, and leaves any spare bytes alone.
+pub fn CuringLog.save(self, edit buffer: [u8]) fails BufferTooSmall {
+  claim fails == (buffer.size < save_size(@capacity()))
+  claim if fails BufferTooSmall(problem) {
+    problem.needed == save_size(@capacity()) and buffer == old buffer
+  }
+
+  claim every at in save_size(@capacity())..buffer.size { buffer[at] == (old buffer)[at] }
+  claim never allocates
+  claim terminates
+
+  needed = save_size(@capacity())
+  if buffer.size < needed { fail BufferTooSmall { needed } }
+  saves.write(edit buffer[..needed], @settings(), @timeline)
+}
+
+internal fn CuringLog.settings(self) -> Settings {
+  Settings { capacity: @capacity(), interval: @interval, range: @range, base: @base }
 }
 
 spec fn is_envelope_of(envelope: Envelope?, spans: [Span], period: Period) -> Bool {
