@@ -11,7 +11,7 @@ import ./account {
 }
 import ./merging { is_fitted, is_in_order }
 import ./runs { divides }
-import ./saves { Settings }
+import ./saves { Settings, SoundSave }
 import ./span
 import ./timeline { Timeline }
 import ./units { Reading, time_limit }
@@ -104,6 +104,19 @@ pub data BufferTooSmall { needed: Size }
 
 BufferTooSmall is Shown {
   fn text(self) -> Text { "the buffer is too small for a save of {@needed} bytes" }
+}
+
+// Why there's no log to restore. The bytes are blank if there are none, or all are 0, or all are
+// 255, as on first use. Anything else that isn't a sound save is damaged.
+pub type RestoreError = blank | damaged
+
+RestoreError is Shown {
+  fn text(self) -> Text {
+    match self {
+      :blank => "no log has been saved"
+      :damaged => "the saved log is damaged"
+    }
+  }
 }
 
 // Allocates all the memory that the log will ever use. It will refuse a reading outside `range`,
@@ -419,6 +432,19 @@ pub fn CuringLog.save(self, edit buffer: [u8]) fails BufferTooSmall {
   needed = save_size(@capacity())
   if buffer.size < needed { fail BufferTooSmall { needed } }
   saves.write(edit buffer[..needed], @settings(), @timeline)
+}
+
+// Sets up the log that was saved at the start of `bytes`, with the settings that it had.
+pub fn CuringLog.restore(bytes: [u8]) -> CuringLog fails RestoreError {
+  claim terminates
+
+  if SoundSave.of(bytes) is some(save) { return CuringLog.from_save(save) }
+  fail if saves.is_blank(bytes) { RestoreError.blank } else { RestoreError.damaged }
+}
+
+fn CuringLog.from_save(save: SoundSave) -> CuringLog {
+  Settings { interval, range, base, .. } = save.settings
+  CuringLog { interval, range, base, latest: save.latest, timeline: save.timeline() }
 }
 
 internal fn CuringLog.settings(self) -> Settings {

@@ -37,6 +37,47 @@ internal fn Span.of(reading: Reading, log_base: Temperature?) -> Span {
   }
 }
 
+// For a span from outside. It's none if its fields contradict each other.
+internal fn Span.checked(
+  start: Time,
+  end: Time,
+  readings: Seconds,
+  recorded: Seconds,
+  low: Temperature,
+  high: Temperature,
+  sum: Int,
+  earned: Int,
+) -> Span? {
+  if not 1 <= readings <= recorded <= end - start or high < low { return none }
+  if readings == 1 and (low != high or recorded != end - start) { return none }
+  if not low.units * recorded <= sum <= high.units * recorded { return none }
+  if not 0 <= earned <= 2000_00 * recorded { return none }
+  Span { start, end, readings, recorded, low, high, sum, earned }
+}
+
+// It's false for a span that no log with these settings could have.
+internal fn Span.suits(
+  self,
+  interval: Interval,
+  range: SensorRange,
+  log_base: Temperature?,
+) -> Bool {
+  claim result == @is_possible(interval, range, log_base)
+
+  if @low < range.lowest or @high > range.highest { return false }
+  if @recorded > i128(@readings) * interval { return false }
+
+  // The low and the high were each read for at least a second.
+  spread = @high.units - @low.units
+  if not @low.units * @recorded + spread <= @sum <= @high.units * @recorded - spread {
+    return false
+  }
+
+  base = log_base else return @earned == 0
+  least = max(above(@high, base), @sum - base.units * @recorded + above(base, @low))
+  least <= @earned <= @most_in_all(base)
+}
+
 internal fn Span.merged(self, later: Span) -> Span {
   require @end <= later.start
   claim result.is_merger_of(self, later)

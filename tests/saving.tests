@@ -1,7 +1,10 @@
 // Saves and restores logs as a user would. The offsets here are from README.md's layout.
 
 import codec
-import curelog { BufferTooSmall, Capacity, CuringLog, SensorRange, Temperature, save_size }
+import curelog {
+  Bounds, BufferTooSmall, Capacity, CuringLog, DegreeHours, OutOfOrder, OutOfRange, Period,
+  RestoreError, SensorRange, Temperature, all_time, save_size,
+}
 
 const hour = 3600
 const probe = SensorRange { lowest: -40, highest: 90 }
@@ -63,4 +66,92 @@ test "a save keeps nothing that the buffer held, and leaves the spare bytes alon
 test "the spans are saved oldest first, wherever they're stored" {
   bytes = saved(hourly(3, [10, 11, 20, 30]))
   expect [0, 1, 2].map(i => bytes.le_i64(80 + 64 * i) else -1) == [0, 2 * hour, 3 * hour]
+}
+
+fn restored(log: CuringLog) -> CuringLog { CuringLog.restore(saved(log)) }
+
+fn exactly(amount: DegreeHours) -> Bounds { Bounds { lower: amount, upper: amount } }
+
+test "a restored log goes on as one that was never saved" {
+  var never_saved = hourly(3, [18.5, 24, 31, 32])
+  var log = restored(never_saved)
+  log.record(9 * hour, 27)
+  never_saved.record(9 * hour, 27)
+  expect log.degree_hours(all_time, 20) == Bounds { lower: 32.5, upper: 34 }
+  expect log.spans().list() == never_saved.spans().list()
+}
+
+test "a restored log has its settings, and the time of its last reading" {
+  var log = CuringLog.restore(codec.from_hex(version_1.replace(" ", "")) else panic("it's hex"))
+  expect log.capacity() == 1 and log.interval == hour and log.range == probe and log.base == 10
+  expect log.record(2 * hour, 30) fails OutOfOrder { at: 7200, latest: 7200 }
+  expect log.record(3 * hour, 999.9) fails OutOfRange { at: 10_800, temperature: 999.9 }
+  log.record(3 * hour, 30)
+  log.record(4 * hour, -10)
+  expect log.degree_hours(all_time, 10) == exactly(40)
+  expect log.degree_hours(all_time, 0) == Bounds { lower: 40, upper: 60 }
+}
+
+test "a base of zero isn't restored as no base" {
+  expect restored(hourly(1, [5], base: 0)).base == 0
+  expect restored(hourly(1, [5])).base is none
+}
+
+test "a log that's restored after every reading for a year loses nothing" {
+  var log = CuringLog(48, hour, base: 10), never_saved = CuringLog(48, hour, base: 10)
+  for reading in 1..=365 * 24 {
+    temperature: Temperature = if (reading - 1) % 24 < 12 { 14 } else { 6 }
+    log.record(reading * hour, temperature)
+    never_saved.record(reading * hour, temperature)
+    bytes = saved(log)
+    expect bytes.size <= 3200
+    log = CuringLog.restore(bytes)
+    expect log.has_reached(all_time, 10, 2000) == (reading >= 992)
+  }
+
+  expect log.degree_hours(all_time, 10) == exactly(17_520)
+  expect saved(log) == saved(never_saved)
+}
+
+test "readings after the save are lost, and their time is an outage" {
+  var before = hourly(4, [30, 30, 30], base: 10)
+  bytes = saved(before)
+  before.record(4 * hour, 30)
+  before.record(5 * hour, 30)
+  expect before.has_reached(all_time, 10, 100)
+
+  var log = CuringLog.restore(bytes)
+  log.record(8 * hour, 30)
+  expect log.degree_hours(all_time, 10) == exactly(80)
+  expect log.degree_hours(Period { from: 3 * hour, to: 7 * hour }, 10) == exactly(0)
+}
+
+test "a log with no readings is restored, whatever comes after its save" {
+  var buffer = List.filled(save_size(2) + 100, u8(7))
+  CuringLog(2, 600).save(edit buffer)
+  var log = CuringLog.restore(buffer)
+  expect log.spans().list() == []
+  log.record(600, 20)
+  expect log.degree_hours(all_time, 0) == Bounds { lower: 3.33, upper: 3.34 }
+}
+
+test "the most extreme log is restored" {
+  var extreme = CuringLog(1, 1 << 41, base: -1000)
+  extreme.record((1 << 40) - 1, 1000)
+  extreme.record(1 << 40, -1000)
+  var log = restored(extreme)
+  expect log.degree_hours(all_time, -1000)
+    == Bounds { lower: 1_221_679_586_417.22, upper: 1_221_679_586_417.23 }
+  expect log.record(each(all_time.from, 0, all_time.to), 20) fails OutOfOrder { .. }
+}
+
+test "no bytes, all 0 and all 255 are blank, and nothing else is" {
+  expect CuringLog.restore([]) fails :blank
+  byte = u8(each(0, 255))
+  var bytes = List.filled(4096, byte)
+  expect CuringLog.restore(bytes) fails :blank
+  bytes[4095] = ~byte
+  expect CuringLog.restore(bytes) fails :damaged
+  expect "{RestoreError.blank}, {RestoreError.damaged}"
+    == "no log has been saved, the saved log is damaged"
 }
