@@ -1,6 +1,7 @@
 // Saves and restores logs as a user would. The offsets here are from README.md's layout.
 
 import codec
+import crc
 import curelog {
   Bounds, BufferTooSmall, Capacity, CuringLog, DegreeHours, OutOfOrder, OutOfRange, Period,
   RestoreError, SensorRange, Temperature, all_time, save_size,
@@ -154,4 +155,161 @@ test "no bytes, all 0 and all 255 are blank, and nothing else is" {
   expect CuringLog.restore(bytes) fails :damaged
   expect "{RestoreError.blank}, {RestoreError.damaged}"
     == "no log has been saved, the saved log is damaged"
+}
+
+test "a save that's cut short is refused" {
+  bytes = saved(hourly(each(3, 5), [18.5, 24, 31, 32]))
+  expect CuringLog.restore(bytes[..0]) fails :blank
+  for size in 1..bytes.size { expect CuringLog.restore(bytes[..size]) fails :damaged }
+}
+
+test "a save with any one byte changed is damaged, with or without bytes after it" {
+  var bytes = saved(hourly(each(3, 5), [18.5, 24, 31, 32]))
+  size = bytes.size
+  bytes.grow_by(each(0, 20_000), 0)
+  for at in 0..size {
+    for change in 1..=255 {
+      bytes[at] ^= u8(change)
+      expect CuringLog.restore(bytes) fails :damaged
+      bytes[at] ^= u8(change)
+    }
+  }
+}
+
+// The words of the header and of a span, in order.
+type Header = mark | capacity | interval | lowest | highest | has_base | base | count
+type Field = start | end | readings | recorded | low | high | sum | earned
+
+fn in_header(word: Header) -> Int { 8 * Int(word) }
+
+fn in_span(span: Int, field: Field) -> Int { 80 + 64 * span + 8 * Int(field) }
+
+// Changes some words, and then makes both checks for damage right again.
+fn forged(log: CuringLog, changes: [(Int, Int)]) -> List<u8> {
+  var bytes = saved(log)
+  for (at, word) in changes { bytes.store_le64(at, u64.wrap(word)) }
+  bytes.store_le64(64, crc.crc32(0, bytes[80..]))
+  bytes.store_le64(72, crc.crc32(0, bytes[..72]))
+  bytes
+}
+
+fn is_refused(log: CuringLog, changes: [(Int, Int)]) -> Bool {
+  _ = CuringLog.restore(forged(log, changes)) catch :damaged { return true }
+  false
+}
+
+test "a save whose spans overlap or are out of order is damaged, though its checks are right" {
+  log = hourly(3, [18.5, 24, 31, 32])
+  expect not is_refused(log, [])
+
+  (a, b) = each((0, 1), (0, 2), (1, 2))
+  bytes = saved(log)
+  swapped = Field.all.flat_map(field => [
+    (in_span(a, field), Int.wrap(bytes.load_le64(in_span(b, field)))),
+    (in_span(b, field), Int.wrap(bytes.load_le64(in_span(a, field)))),
+  ])
+
+  expect is_refused(log, swapped)
+  expect is_refused(log, [(in_span(2, :start), 2 * hour - 1)])
+}
+
+test "so is one with an unknown version, or a setting or a count that can't be" {
+  log = CuringLog(2, hour, probe)
+  change = each(
+    (in_header(:mark), 0x02_47_4f_4c_45_52_55_43),
+    (in_header(:mark), 0x00_47_4f_4c_45_52_55_43),
+    (in_header(:capacity), 0),
+    (in_header(:capacity), 1 << 32),
+    (in_header(:capacity), (1 << 58) + 2),
+    (in_header(:interval), 0),
+    (in_header(:interval), (1 << 41) + 1),
+    (in_header(:lowest), 90_01),
+    (in_header(:lowest), -1000_01),
+    (in_header(:highest), 1000_01),
+    (in_header(:has_base), 2),
+    (in_header(:base), 1),
+    (in_header(:count), -1),
+    (in_header(:count), 1),
+    (in_span(1, :earned), 1),
+  )
+
+  expect is_refused(log, [change])
+  expect is_refused(log, [(in_header(:has_base), 1), (in_header(:base), 1000_01)])
+}
+
+test "so is one whose spans outnumber its capacity, even if they're all there" {
+  var bytes = saved(hourly(3, [10, 20, 30]))
+  bytes.store_le64(in_header(:capacity), 2)
+  bytes.store_le64(64, crc.crc32(0, bytes[80..save_size(each(2, 3))]))
+  bytes.store_le64(72, crc.crc32(0, bytes[..72]))
+  expect CuringLog.restore(bytes) fails :damaged
+}
+
+// Whether `limit` is taken for a word, and one step further is refused.
+fn is_limit(log: CuringLog, at: Int, limit: Int, step: Int) -> Bool {
+  not is_refused(log, [(at, limit)]) and is_refused(log, [(at, limit + step)])
+}
+
+test "so is one whose spans leave its sensor's range" {
+  expect is_limit(hourly(1, [30, -10]), in_header(:lowest), -10_00, step: 1)
+  expect is_limit(hourly(1, [30, -10]), in_header(:highest), 30_00, step: -1)
+}
+
+test "so is one with more recorded time than its readings can stand for" {
+  log = hourly(1, [30, -10, 30])
+  expect is_limit(log, in_header(:interval), hour, step: -1)
+  expect is_limit(log, in_span(0, :readings), 3, step: -1)
+  expect is_limit(log, in_span(0, :readings), 3 * hour, step: 1)
+  expect is_limit(log, in_span(0, :end), 3 * hour, step: -1)
+
+  // A lone reading has no gap, and only one temperature.
+  expect is_refused(hourly(1, [30]), [(in_span(0, :end), hour + 1)])
+  expect is_refused(hourly(1, [30, -10]), [
+    (in_span(0, :readings), 1),
+    (in_header(:interval), 9000),
+  ])
+}
+
+test "so is one with a sum that its low and high rule out" {
+  log = hourly(1, [30, -10])
+  expect is_limit(log, in_span(0, :sum), 30_00 - 10_00 * (2 * hour - 1), step: -1)
+  expect is_limit(log, in_span(0, :sum), 30_00 * (2 * hour - 1) - 10_00, step: 1)
+  expect is_refused(log, [(in_span(0, :sum), each(Int.min_value(), Int.max_value()))])
+}
+
+test "so is one with earnings that its low and high rule out" {
+  at = in_span(0, :earned)
+
+  // It earns the most if it's all at the low or the high, and the least if each lasts a second.
+  expect is_limit(hourly(1, [30, -10], base: 10), at, 20_00 * hour, step: 1)
+  expect is_limit(hourly(1, [30, -10, -10], base: 10), at, 20_00, step: -1)
+  expect is_limit(hourly(1, [30, 30, -10], base: 10), at, 20_00 * hour + 20_00, step: -1)
+
+  // With the base outside the span's temperatures, or no base, there's only one answer.
+  step = each(-1, 1)
+  expect is_limit(hourly(1, [30, 20], base: 10), at, 30_00 * hour, step)
+  expect is_limit(hourly(1, [30, 20], base: 30), at, 0, step)
+  expect is_limit(hourly(1, [30, 20]), at, 0, step)
+}
+
+type WordOfThreeSpans = Int where 0 <= it < 34
+
+test "a forged save is refused, or gives a log that works and saves the same bytes" (
+  changes: List<(WordOfThreeSpans, Int, Bool)>,
+  base: Temperature?,
+) {
+  original = hourly(3, [10, 11, 20, 22, 30, -5], base)
+  words = saved(original)
+  bytes = forged(original, changes.first_items(3).map(((word, number, is_relative)) => {
+    (8 * word, if is_relative { Int.wrap(words.load_le64(8 * word)) +% number } else { number })
+  }))
+
+  var log = CuringLog.restore(bytes) catch :damaged { return }
+  expect saved(log) == bytes
+  for at in [7 * hour, 9 * hour, all_time.to] {
+    log.record(at, 20) catch _ {}
+    bounds = log.degree_hours(Period { from: 100, to: at - 100 }, log.base else 15)
+    expect 0 <= bounds.lower <= bounds.upper
+    expect restored(log).spans().list() == log.spans().list()
+  }
 }
