@@ -119,6 +119,15 @@ RestoreError is Shown {
   }
 }
 
+// One of the two places that a logger saves to by turns.
+pub type Place = first | second
+
+pub fn Place.other(self) -> Place {
+  claim result != self
+
+  if self == :first { :second } else { :first }
+}
+
 // Allocates all the memory that the log will ever use. It will refuse a reading outside `range`,
 // and keep an exact count of the degree-hours above `base`.
 pub fn CuringLog.new(
@@ -440,6 +449,21 @@ pub fn CuringLog.restore(bytes: [u8]) -> CuringLog fails RestoreError {
 
   if SoundSave.of(bytes) is some(save) { return CuringLog.from_save(save) }
   fail if saves.is_blank(bytes) { RestoreError.blank } else { RestoreError.damaged }
+}
+
+// Sets up the log from whichever place has the sound save with the later last reading, or from the
+// first on a tie. It also returns that place, so that the next save can go to the other.
+pub fn CuringLog.restore_latest(first: [u8], second: [u8]) -> (CuringLog, Place)
+    fails RestoreError {
+  claim terminates
+
+  match (SoundSave.of(first), SoundSave.of(second)) {
+    (some(a), some(b)) if b.latest > a.latest => (CuringLog.from_save(b), :second)
+    (some(a), _) => (CuringLog.from_save(a), :first)
+    (none, some(b)) => (CuringLog.from_save(b), :second)
+    (none, none) if saves.is_blank(first) and saves.is_blank(second) => fail RestoreError.blank
+    (none, none) => fail RestoreError.damaged
+  }
 }
 
 fn CuringLog.from_save(save: SoundSave) -> CuringLog {

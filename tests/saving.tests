@@ -3,7 +3,7 @@
 import codec
 import crc
 import curelog {
-  Bounds, BufferTooSmall, Capacity, CuringLog, DegreeHours, OutOfOrder, OutOfRange, Period,
+  Bounds, BufferTooSmall, Capacity, CuringLog, DegreeHours, OutOfOrder, OutOfRange, Period, Place,
   RestoreError, SensorRange, Temperature, all_time, save_size,
 }
 
@@ -312,4 +312,66 @@ test "a forged save is refused, or gives a log that works and saves the same byt
     expect 0 <= bounds.lower <= bounds.upper
     expect restored(log).spans().list() == log.spans().list()
   }
+}
+
+fn steady(hours: Size) -> CuringLog { hourly(4, List.filled(hours, Temperature(30)), base: 10) }
+
+fn place_taken(first: [u8], second: [u8]) -> Place { CuringLog.restore_latest(first, second).1 }
+
+test "a save that stops part-way leaves the one in the other place" {
+  var first = saved(steady(2))
+  (second, newest) = (saved(steady(3)), saved(steady(4)))
+  written = each(0..=save_size(4))
+  first[..written].copy_from(newest[..written])
+
+  (log, place) = CuringLog.restore_latest(first, second)
+  if first == newest {
+    expect place == :first and log.degree_hours(all_time, 10) == exactly(80)
+  } else {
+    expect place == :second and log.degree_hours(all_time, 10) == exactly(60)
+  }
+}
+
+test "the later last reading wins, and the first place on a tie" {
+  expect place_taken(saved(steady(3)), saved(steady(2))) == :first
+  expect place_taken(saved(steady(2)), saved(steady(3))) == :second
+  expect place_taken(saved(steady(3)), saved(steady(3))) == :first
+  expect place_taken(saved(steady(0)), saved(steady(0))) == :first
+  expect Place.first.other() == :second and Place.second.other() == :first
+}
+
+test "neither the number of readings nor the settings decide between two saves" {
+  var sparse = CuringLog(1, 60)
+  sparse.record(9 * hour, 20)
+  (log, place) = CuringLog.restore_latest(saved(steady(8)), saved(sparse))
+  expect place == :second and saved(log) == saved(sparse)
+  expect place_taken(saved(sparse), saved(steady(9))) == :first
+}
+
+test "a save with no readings is the earliest" {
+  var early = CuringLog(4, hour)
+  early.record(all_time.from + 1, 20)
+  expect place_taken(saved(steady(0)), saved(early)) == :second
+  expect place_taken(saved(early), saved(steady(0))) == :first
+}
+
+test "the only sound save is taken, even if the other place has a later one that's forged" {
+  sound = saved(steady(each(0, 1)))
+  unsound = each(
+    List<u8>(),
+    List.filled(400, u8(255)),
+    copy saved(steady(3))[..300],
+    forged(steady(3), [(in_span(2, :earned), 0)]),
+  )
+
+  expect place_taken(sound, unsound) == :first and place_taken(unsound, sound) == :second
+}
+
+test "with no sound save, two places are blank only if both are" {
+  blank = each(List<u8>(), List.filled(400, u8(0)), List.filled(400, u8(255)))
+  damaged = copy saved(steady(3))[..300]
+  expect CuringLog.restore_latest(blank, List.filled(400, u8(each(0, 255)))) fails :blank
+  expect CuringLog.restore_latest(blank, damaged) fails :damaged
+  expect CuringLog.restore_latest(damaged, blank) fails :damaged
+  expect CuringLog.restore_latest(damaged, damaged) fails :damaged
 }
