@@ -1,7 +1,7 @@
 // Runs ten years of readings, at one a minute and with outages, through logs of several sizes. Each
 // is checked against totals that are kept here as the readings go by, and then its next mergers
 // are.
-import curelog { CuringLog, Degrees, OutOfRange, Period, SensorRange, all_time }
+import curelog { CuringLog, Degrees, OutOfRange, Period, SensorRange, all_time, save_size }
 import random
 
 const minutes = 10 * 365 * 24 * 60
@@ -39,15 +39,26 @@ fn check(capacity: curelog.Capacity) {
     "{capacity} spans: {bounds.lower} <= {Degrees.units(warmth / 3600)} <= {bounds.upper}"
   )
 
+  var restored = CuringLog.restore(saved(log))
   check_mergers(edit log, edit rng)
+  check_mergers(edit restored, edit rng)
 }
 
-// The same weather through a log with both settings, and a sensor that now and then reads 999.9.
+fn saved(log: CuringLog) -> List<u8> {
+  var bytes = List.filled(save_size(log.capacity()), u8(0))
+  log.save(edit bytes)
+  bytes
+}
+
+// The same weather through a log with both settings, and a sensor that now and then reads 999.9. A
+// second log has the same readings, and is saved and restored during each outage.
 fn check_settings(capacity: curelog.Capacity) {
   range = SensorRange { lowest: -40, highest: 90 }
   var log = CuringLog(capacity, 60, range, base: Degrees.units(base)), rng = random.new(capacity)
+  var restarted = CuringLog(capacity, 60, range, base: Degrees.units(base))
   var faults = 0, refused = 0, warmth = 0
   for minute in 1..=minutes {
+    if minute % 100_000 == 1 { restarted = CuringLog.restore(saved(restarted)) }
     if minute % 100_000 < 700 { continue }
     var hundredths = 2 * (minute % 1440 - 720).abs() + rng.below(30)
     if rng.below(1000) == 0 {
@@ -58,8 +69,10 @@ fn check_settings(capacity: curelog.Capacity) {
     }
 
     log.record(minute * 60, Degrees.units(hundredths)) catch OutOfRange(_) { refused += 1 }
+    restarted.record(minute * 60, Degrees.units(hundredths)) catch OutOfRange(_) {}
   }
 
+  if saved(restarted) != saved(log) { panic("restoring changed the log") }
   if refused != faults { panic("the wrong readings were refused") }
   bounds = log.degree_hours(all_time, Degrees.units(base))
   if bounds.lower.units != warmth / 3600 or bounds.upper.units != warmth.ceil_div(3600) {

@@ -2,7 +2,7 @@
 
 import curelog {
   CuringLog, DegreeHours, Degrees, Interval, OutOfOrder, OutOfRange, Period, SensorRange,
-  Temperature, Time, all_time,
+  Temperature, Time, all_time, save_size,
 }
 import random
 
@@ -57,14 +57,26 @@ fn summaries(log: CuringLog) -> List<Summary> {
   })
 }
 
+fn saved(log: CuringLog) -> List<u8> {
+  var bytes = List.filled(save_size(log.capacity()), u8(0))
+  log.save(edit bytes) catch _ { panic("there's room") }
+  bytes
+}
+
+fn restored(log: CuringLog) -> CuringLog {
+  CuringLog.restore(saved(log)) catch _ { panic("the save is sound") }
+}
+
 // Gives both logs the same readings, of which some are early, late or after an outage. A narrow
-// spread of temperatures makes many pairs tie. `check` is also given a log that has a base.
+// spread of temperatures makes many pairs tie. `check` is also given a log that has a base, and one
+// like it that's now and then saved and restored.
 fn run_with(edit rng: random.Rng, capacity: Int, readings: Int, check: fn(CuringLog, PlainLog)) {
   interval = [1, 7, 600, 3600][rng.below(4)]
   spread = [0, 1, 300, 100_000][rng.below(4)]
   var log = CuringLog(capacity, interval), plain = PlainLog { capacity, interval }
   base = Degrees.units(rng.below(2 * spread + 1) - spread)
   var log_with_base = CuringLog(capacity, interval, base: base)
+  var restarted = CuringLog(capacity, interval, base: base)
   var at = rng.below(10_000) - 5000
   for _ in 0..readings {
     at += match rng.below(8) {
@@ -79,6 +91,10 @@ fn run_with(edit rng: random.Rng, capacity: Int, readings: Int, check: fn(Curing
     plain.record(at, temperature)
     check(log, plain)
     check(log_with_base, plain)
+
+    restarted.record(at, Degrees.units(temperature)) catch _ { panic("they're in order") }
+    if rng.below(8) == 0 { restarted = restored(restarted) }
+    check(restarted, plain)
   }
 }
 
@@ -146,6 +162,39 @@ test "a log with a range is the plain version of the readings that are in it" (
     }
 
     expect summaries(log) == plain.groups.map(group => summary(group))
+  }
+}
+
+test "a log that's restored along the way is the plain version, and saves the same bytes" (
+  capacity: FewSpans,
+  interval: Interval,
+  range: SensorRange?,
+  base: Temperature?,
+  steps: List<(Time, Temperature, Bool)>,
+  is_sorted: Bool,
+) {
+  believed = range else SensorRange { lowest: -1000, highest: 1000 }
+  var log = CuringLog(capacity, interval, believed, base), plain = PlainLog { capacity, interval }
+  var never_restored = CuringLog(capacity, interval, believed, base), latest = all_time.from
+  for (at, temperature, restarts) in if is_sorted {
+    steps.sorted_by(each => each.0)
+  } else {
+    steps
+  } {
+    if restarts { log = restored(log) }
+    if at <= latest {
+      expect log.record(at, temperature) fails OutOfOrder { .. }
+    } else if temperature < believed.lowest or temperature > believed.highest {
+      expect log.record(at, temperature) fails OutOfRange { .. }
+    } else {
+      log.record(at, temperature)
+      never_restored.record(at, temperature)
+      plain.record(at, temperature.units)
+      latest = at
+    }
+
+    expect summaries(log) == plain.groups.map(group => summary(group))
+    expect saved(log) == saved(never_restored)
   }
 }
 
