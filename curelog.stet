@@ -420,6 +420,20 @@ pub fn CuringLog.envelope(self, period: Period) -> Envelope? {
   envelope
 }
 
+// The bytes begin with this log's save.
+internal spec fn CuringLog.is_saved_in(self, bytes: [u8]) -> Bool {
+  saves.is_save_of(bytes, @settings(), @timeline.spans)
+}
+
+// The logs differ at most in where they store their spans. proved.stet shows that no call can tell.
+internal spec fn CuringLog.is_like(self, other: CuringLog) -> Bool {
+  @settings() == other.settings() and @timeline.spans == other.timeline.spans
+}
+
+spec fn is_blank(bytes: [u8]) -> Bool {
+  (every byte in bytes { byte == 0 }) or (every byte in bytes { byte == 255 })
+}
+
 // The bytes that a save takes, for any log of this capacity.
 pub fn save_size(capacity: Capacity) -> Size {
   claim result <= 64 * capacity + 128
@@ -434,17 +448,34 @@ pub fn CuringLog.save(self, edit buffer: [u8]) fails BufferTooSmall {
     problem.needed == save_size(@capacity()) and buffer == old buffer
   }
 
+  claim if succeeds { @is_saved_in(buffer) }
   claim every at in save_size(@capacity())..buffer.size { buffer[at] == (old buffer)[at] }
   claim never allocates
   claim terminates
 
   needed = save_size(@capacity())
   if buffer.size < needed { fail BufferTooSmall { needed } }
-  saves.write(edit buffer[..needed], @settings(), @timeline)
+  saves.write(edit buffer, @settings(), @timeline)
 }
 
 // Sets up the log that was saved at the start of `bytes`, with the settings that it had.
 pub fn CuringLog.restore(bytes: [u8]) -> CuringLog fails RestoreError {
+  claim if succeeds { result.is_saved_in(bytes) }
+  claim every log: CuringLog {
+    if log.is_saved_in(bytes) { succeeds and result.is_like(log) }
+  } by {
+    if succeeds {
+      saves.holds_one_log(
+        bytes,
+        log.settings(),
+        log.timeline.spans,
+        result.settings(),
+        result.timeline.spans,
+      )
+    }
+  }
+
+  claim (fails :blank) == is_blank(bytes)
   claim terminates
 
   if SoundSave.of(bytes) is some(save) { return CuringLog.from_save(save) }
@@ -467,6 +498,8 @@ pub fn CuringLog.restore_latest(first: [u8], second: [u8]) -> (CuringLog, Place)
 }
 
 fn CuringLog.from_save(save: SoundSave) -> CuringLog {
+  claim result.settings() == save.settings and result.timeline.spans == save.spans
+
   Settings { interval, range, base, .. } = save.settings
   CuringLog { interval, range, base, latest: save.latest, timeline: save.timeline() }
 }

@@ -5,9 +5,12 @@
 // bytes are checked, and could slip through.
 
 import crc
+import ./merging { is_in_order }
 import ./span { Span }
 import ./timeline { Timeline }
 import ./units { Capacity, Degrees, Interval, Seconds, SensorRange, Temperature, Time, time_limit }
+
+part proofs/saves
 
 // What a log was given at setup.
 internal data Settings {
@@ -27,52 +30,128 @@ const span_size = 64
 
 internal fn size_for(capacity: Capacity) -> Size { header_size + capacity * span_size }
 
-internal fn write(edit save: [u8], settings: Settings, timeline: Timeline) {
-  require save.size == size_for(settings.capacity) and timeline.capacity() == settings.capacity
+// The layout, as README.md gives it. The bytes begin with the save of these settings and spans.
+internal spec fn is_save_of(bytes: [u8], settings: Settings, spans: [Span]) -> Bool {
+  size = 80 + 64 * settings.capacity
+  size <= bytes.size
+    and spans.size <= settings.capacity
+    and word(bytes, 0) == mark
+    and has_settings(bytes, settings)
+    and word(bytes, 56) == spans.size
+    and word(bytes, 64) == crc.crc32_of(0, bytes[80..size])
+    and word(bytes, 72) == crc.crc32_of(0, bytes[..72])
+    and has_spans(bytes, spans)
+    and every at in 80 + 64 * spans.size..size { bytes[at] == 0 }
+}
 
+spec fn has_settings(bytes: [u8], settings: Settings) -> Bool {
+  word(bytes, 8) == settings.capacity
+    and word(bytes, 16) == settings.interval
+    and word(bytes, 24) == settings.range.lowest.units
+    and word(bytes, 32) == settings.range.highest.units
+    and if settings.base is some(base) {
+      word(bytes, 40) == 1 and word(bytes, 48) == base.units
+    } else {
+      word(bytes, 40) == 0 and word(bytes, 48) == 0
+    }
+}
+
+spec fn has_spans(bytes: [u8], spans: [Span]) -> Bool {
+  every i, span in spans { has_span(bytes, 80 + 64 * i, span) }
+}
+
+spec fn has_span(bytes: [u8], at: Int, span: Span) -> Bool {
+  word(bytes, at) == span.start
+    and word(bytes, at + 8) == span.end
+    and word(bytes, at + 16) == span.readings
+    and word(bytes, at + 24) == span.recorded
+    and word(bytes, at + 32) == span.low.units
+    and word(bytes, at + 40) == span.high.units
+    and word(bytes, at + 48) == span.sum
+    and word(bytes, at + 56) == span.earned
+}
+
+spec fn word(bytes: [u8], at: Int) -> Int {
+  if 0 <= at <= bytes.size - 8 { Int.wrap(bytes.load_le64(at)) } else { 0 }
+}
+
+// A log with these settings could have these spans.
+internal spec fn are_possible(spans: [Span], settings: Settings) -> Bool {
+  is_in_order(spans) and every span in spans {
+    span.is_possible(settings.interval, settings.range, settings.base)
+  }
+}
+
+internal fn write(edit buffer: [u8], settings: Settings, timeline: Timeline) {
+  require buffer.size >= size_for(settings.capacity) and timeline.capacity() == settings.capacity
+  claim is_save_of(buffer, settings, timeline.spans)
+  claim is_same_outside(buffer, old buffer, 0, size_for(settings.capacity))
+
+  size = size_for(settings.capacity)
   var count = 0
   for span in timeline.in_order() {
-    store_span(edit save, header_size + count * span_size, span)
+    invariant 0 <= count <= timeline.spans.size and _rest.remaining() == timeline.spans[count..]
+    invariant has_spans(buffer, timeline.spans[..count])
+    invariant is_same_outside(buffer, old buffer, 0, size)
+
+    spec before = buffer
+    store_span(edit buffer, header_size + count * span_size, span)
+    proof spans_stay(buffer, before, timeline.spans[..count])
     count += 1
   }
 
   // Nothing of what the buffer held is left in the save.
-  save[header_size + count * span_size..].fill(0)
-  store_header(edit save, settings, count)
-  store(edit save, spans_check_at, crc.crc32(0, save[header_size..]))
-  store(edit save, header_check_at, crc.crc32(0, save[..header_check_at]))
+  spec with_spans = buffer
+  buffer[header_size + count * span_size..size].fill(0)
+  spans_check = crc.crc32(0, buffer[header_size..size])
+  spec body = buffer[header_size..size]
+  store_header(edit buffer, settings, count, spans_check)
+  prove buffer[header_size..size] == body
+  proof spans_stay(buffer, with_spans, timeline.spans)
 }
 
-fn store_header(edit save: [u8], settings: Settings, count: Int) {
-  require header_size <= save.size
+fn store_header(edit bytes: [u8], settings: Settings, count: Int, spans_check: u32) {
+  require header_size <= bytes.size
+  claim word(bytes, 0) == mark and has_settings(bytes, settings) and word(bytes, 56) == count
+  claim word(bytes, 64) == spans_check and word(bytes, 72) == crc.crc32_of(0, bytes[..72])
+  claim is_same_outside(bytes, old bytes, 0, header_size)
 
-  store(edit save, 0, mark)
-  store(edit save, 8, settings.capacity)
-  store(edit save, 16, settings.interval)
-  store(edit save, 24, settings.range.lowest.units)
-  store(edit save, 32, settings.range.highest.units)
-  store(edit save, 40, Int(settings.base is not none))
-  store(edit save, 48, settings.base?.units else 0)
-  store(edit save, 56, count)
+  store(edit bytes, 0, mark)
+  store(edit bytes, 8, settings.capacity)
+  store(edit bytes, 16, settings.interval)
+  store(edit bytes, 24, settings.range.lowest.units)
+  store(edit bytes, 32, settings.range.highest.units)
+  store(edit bytes, 40, Int(settings.base is not none))
+  store(edit bytes, 48, settings.base?.units else 0)
+  store(edit bytes, 56, count)
+  store(edit bytes, spans_check_at, spans_check)
+  spec checked = bytes[..header_check_at]
+  store(edit bytes, header_check_at, crc.crc32(0, bytes[..header_check_at]))
+  prove bytes[..header_check_at] == checked
 }
 
-fn store_span(edit save: [u8], at: Size, span: Span) {
-  require at + span_size <= save.size
+fn store_span(edit bytes: [u8], at: Size, span: Span) {
+  require at + span_size <= bytes.size
+  claim has_span(bytes, at, span) and is_same_outside(bytes, old bytes, at, at + span_size)
 
-  store(edit save, at, span.start)
-  store(edit save, at + 8, span.end)
-  store(edit save, at + 16, span.readings)
-  store(edit save, at + 24, span.recorded)
-  store(edit save, at + 32, span.low.units)
-  store(edit save, at + 40, span.high.units)
-  store(edit save, at + 48, span.sum)
-  store(edit save, at + 56, span.earned)
+  store(edit bytes, at, span.start)
+  store(edit bytes, at + 8, span.end)
+  store(edit bytes, at + 16, span.readings)
+  store(edit bytes, at + 24, span.recorded)
+  store(edit bytes, at + 32, span.low.units)
+  store(edit bytes, at + 40, span.high.units)
+  store(edit bytes, at + 48, span.sum)
+  store(edit bytes, at + 56, span.earned)
 }
 
-fn store(edit save: [u8], at: Size, word: Int) {
-  require at + 8 <= save.size
+fn store(edit bytes: [u8], at: Size, number: Int) {
+  require at + 8 <= bytes.size
+  claim word(bytes, at) == number and is_same_outside(bytes, old bytes, at, at + 8)
+  claim every other: Int {
+    if other + 8 <= at or at + 8 <= other { word(bytes, other) == word(old bytes, other) }
+  }
 
-  save.store_le64(at, u64.wrap(word))
+  bytes.store_le64(at, u64.wrap(number))
 }
 
 // As new or erased memory is.
@@ -86,36 +165,59 @@ internal type SoundSave {
   count: Size,
   internal readonly settings: Settings,
   internal readonly latest: Time,  // The end of its last span, or the start of time if it has none.
+  internal readonly spans: ProofOnly<List<Span>>,
 }
+  claim is_save_of(@bytes, @settings, @spans) and are_possible(@spans, @settings)
+  claim @count == @spans.size and @latest == (@spans.last()?.end else -time_limit)
 
 // Checks the save at the start of `bytes`. All of it is checked before anything is allocated.
 internal fn SoundSave.of(bytes: [u8]) -> SoundSave? {
+  claim if result is some(save) { is_save_of(bytes, save.settings, save.spans) }
+  claim every settings: Settings {
+    every spans: [Span] {
+      if is_save_of(bytes, settings, spans) and are_possible(spans, settings) { result is not none }
+    }
+  }
+
   claim never allocates
 
   if bytes.size < header_size or load(bytes, 0) != mark { return none }
   if load(bytes, header_check_at) != crc.crc32(0, bytes[..header_check_at]) { return none }
-  settings = try load_settings(bytes)
+  found = try load_settings(bytes)
   count = load(bytes, 56)
-  size = size_for(settings.capacity)
-  if bytes.size < size or not 0 <= count <= settings.capacity { return none }
+  size = size_for(found.capacity)
+  if bytes.size < size or not 0 <= count <= found.capacity { return none }
   if load(bytes, spans_check_at) != crc.crc32(0, bytes[header_size..size]) { return none }
   if bytes[header_size + count * span_size..size].any(byte => byte != 0) { return none }
 
   var latest: Time = -time_limit
+  spec var seen = List<Span>()
   for i in 0..count {
+    invariant seen.size == i and has_spans(bytes, seen) and are_possible(seen, found)
+    invariant latest == (seen.last()?.end else -time_limit)
+    invariant every span in seen { span.end <= latest }
+
     span = try load_span(bytes, header_size + i * span_size)
-    if span.start < latest { return none }
-    if not span.suits(settings.interval, settings.range, settings.base) { return none }
+    if span.start < latest or not span.suits(found.interval, found.range, found.base) {
+      return none
+    }
+
     latest = span.end
+    spec seen = seen + [span]
   }
 
-  SoundSave { bytes, count, settings, latest }
+  SoundSave { bytes, count, settings: found, latest, spans: proof_only(seen) }
 }
 
 // The heap and the links aren't saved, since adding the spans in order makes them again.
 internal fn SoundSave.timeline(self) -> Timeline {
+  claim result.spans == @spans and result.capacity() == @settings.capacity
+
   var timeline = Timeline.new(@settings.capacity)
   for i in 0..@count {
+    invariant timeline.spans == @spans[..i] and timeline.capacity() == @settings.capacity
+
+    prove has_span(@bytes, header_size + i * span_size, @spans[i])
     timeline.add(load_span(@bytes, header_size + i * span_size) else panic("it was checked"))
   }
 
@@ -124,6 +226,10 @@ internal fn SoundSave.timeline(self) -> Timeline {
 
 fn load_settings(bytes: [u8]) -> Settings? {
   require header_size <= bytes.size
+  claim if result is some(found) { has_settings(bytes, found) }
+  claim every settings: Settings {
+    if has_settings(bytes, settings) { result == settings }
+  }
 
   base: Temperature? = match (load(bytes, 40), load(bytes, 48)) {
     (0, 0) => none
@@ -141,6 +247,10 @@ fn load_settings(bytes: [u8]) -> Settings? {
 
 fn load_span(bytes: [u8], at: Size) -> Span? {
   require at + span_size <= bytes.size
+  claim if result is some(found) { has_span(bytes, at, found) }
+  claim every span: Span {
+    if has_span(bytes, at, span) { result == span }
+  }
 
   Span.checked(
     start: try Time.of(load(bytes, at)),
