@@ -5,6 +5,7 @@ pub module
 // A panic would lose a log that can't be taken again. This covers every module of the package.
 must not panic
 
+import cost
 import ./account {
   accounts_for, all_count_in_full, total_doubt, total_earned, total_least, total_most,
   total_recorded, total_surely_earned, true_warmth,
@@ -463,19 +464,10 @@ pub fn CuringLog.restore(bytes: [u8]) -> CuringLog fails RestoreError {
   claim if succeeds { result.is_saved_in(bytes) }
   claim every log: CuringLog {
     if log.is_saved_in(bytes) { succeeds and result.is_like(log) }
-  } by {
-    if succeeds {
-      saves.holds_one_log(
-        bytes,
-        log.settings(),
-        log.timeline.spans,
-        result.settings(),
-        result.timeline.spans,
-      )
-    }
   }
 
   claim (fails :blank) == is_blank(bytes)
+  claim if fails { cost.memory() == 0 }
   claim terminates
 
   if SoundSave.of(bytes) is some(save) { return CuringLog.from_save(save) }
@@ -486,6 +478,28 @@ pub fn CuringLog.restore(bytes: [u8]) -> CuringLog fails RestoreError {
 // first on a tie. It also returns that place, so that the next save can go to the other.
 pub fn CuringLog.restore_latest(first: [u8], second: [u8]) -> (CuringLog, Place)
     fails RestoreError {
+  claim if succeeds {
+    result.0.is_saved_in(if result.1 == :first { first } else { second })
+  }
+
+  // No sound save is passed over for an earlier one, or the first for one that's just as late.
+  claim every log: CuringLog {
+    if log.is_saved_in(first) {
+      succeeds
+        and if result.1 == :first { result.0.is_like(log) } else { result.0.latest > log.latest }
+    }
+  }
+
+  claim every log: CuringLog {
+    if log.is_saved_in(second) {
+      succeeds
+        and if result.1 == :second { result.0.is_like(log) } else { result.0.latest >= log.latest }
+    }
+  }
+
+  claim (fails :blank) == (is_blank(first) and is_blank(second))
+  claim if fails { cost.memory() == 0 }
+  claim Timeline.new.calls.size <= 1
   claim terminates
 
   match (SoundSave.of(first), SoundSave.of(second)) {

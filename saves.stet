@@ -175,7 +175,9 @@ internal fn SoundSave.of(bytes: [u8]) -> SoundSave? {
   claim if result is some(save) { is_save_of(bytes, save.settings, save.spans) }
   claim every settings: Settings {
     every spans: [Span] {
-      if is_save_of(bytes, settings, spans) and are_possible(spans, settings) { result is not none }
+      if is_save_of(bytes, settings, spans) and are_possible(spans, settings) {
+        result is some(save) and save.settings == settings and save.spans == spans
+      }
     }
   }
 

@@ -22,15 +22,3 @@ proof fn spans_stay(after: [u8], before: [u8], spans: [Span]) {
     word_stays(after, before, at)
   }
 }
-
-// No bytes are the save of two different logs.
-internal proof fn holds_one_log(
-  bytes: [u8],
-  settings: Settings,
-  spans: [Span],
-  other_settings: Settings,
-  other_spans: [Span],
-) {
-  require is_save_of(bytes, settings, spans), is_save_of(bytes, other_settings, other_spans)
-  claim settings == other_settings and spans == other_spans
-}
