@@ -1,8 +1,12 @@
 // Rules about several calls, each as a function that makes them. This file is only here for its
 // proofs, and the package's users can't import it.
 
-import ./curelog { CuringLog, DegreeHours, Span, Temperature, Time, all_time }
+import ./curelog {
+  CuringLog, DegreeHours, OutOfOrder, OutOfRange, Period, RestoreError, Span, Temperature, Time,
+  all_time, save_size,
+}
 import ./merging { is_in_order }
+import ./units { Reading }
 
 // A loop over `spans()` meets every span once, in order of time.
 pub fn list_spans(log: CuringLog) -> List<Span> {
@@ -27,4 +31,59 @@ pub fn is_still_reached(
 
   log.record(at, temperature) catch _ {}
   log.has_reached(all_time, base, target)
+}
+
+// A restored log is like the one that was saved, and is a log of the same readings. So whatever is
+// claimed of a log and its readings holds of it too.
+pub fn save_and_restore(log: CuringLog, edit buffer: [u8]) -> CuringLog {
+  require buffer.size >= save_size(log.capacity())
+  claim succeeds and result.is_like(log)
+  claim succeeds
+    and every readings: [Reading] { result.is_log_of(readings) == log.is_log_of(readings) }
+
+  log.save(edit buffer)
+  CuringLog.restore(buffer)
+}
+
+pub proof fn like_logs_answer_alike(
+  a: CuringLog,
+  b: CuringLog,
+  period: Period,
+  base: Temperature,
+  target: DegreeHours,
+) {
+  require a.is_like(b)
+  claim a.spans().remaining() == b.spans().remaining()
+  claim a.degree_hours(period, base) == b.degree_hours(period, base)
+  claim a.has_reached(period, base, target) == b.has_reached(period, base, target)
+  claim a.envelope(period) == b.envelope(period)
+}
+
+type Outcome = taken | out_of_order(OutOfOrder) | out_of_range(OutOfRange)
+
+// Like logs take or refuse a reading alike, and are still alike afterward.
+pub fn record_in_both(
+  edit a: CuringLog,
+  edit b: CuringLog,
+  at: Time,
+  temperature: Temperature,
+) -> Bool {
+  claim if (old a).is_like(old b) { result and a.is_like(b) }
+
+  var outcome_a: Outcome = :taken, outcome_b: Outcome = :taken
+  a.record(at, temperature) catch problem {
+    outcome_a = match problem {
+      OutOfOrder(it) => :out_of_order(it)
+      OutOfRange(it) => :out_of_range(it)
+    }
+  }
+
+  b.record(at, temperature) catch problem {
+    outcome_b = match problem {
+      OutOfOrder(it) => :out_of_order(it)
+      OutOfRange(it) => :out_of_range(it)
+    }
+  }
+
+  outcome_a == outcome_b
 }
