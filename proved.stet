@@ -6,6 +6,7 @@ import ./curelog {
   all_time, save_size,
 }
 import ./merging { is_in_order }
+import ./saves
 import ./units { Reading }
 
 // A loop over `spans()` meets every span once, in order of time.
@@ -86,4 +87,41 @@ pub fn record_in_both(
   }
 
   outcome_a == outcome_b
+}
+
+// So the same settings and readings give the same bytes, whether or not a log was ever restored.
+pub proof fn like_logs_save_alike(a: CuringLog, b: CuringLog, save_a: [u8], save_b: [u8]) {
+  require a.is_like(b), a.is_saved_in(save_a), b.is_saved_in(save_b)
+  claim save_a[..save_size(a.capacity())] == save_b[..save_size(a.capacity())]
+
+  saves.layout_fixes_bytes(save_a, save_b, a.settings(), a.spans().remaining())
+}
+
+pub proof fn cut_save_is_damaged(log: CuringLog, bytes: [u8], size: Int) {
+  require log.is_saved_in(bytes), 0 < size < save_size(log.capacity())
+  claim CuringLog.restore(bytes[..size]) fails :damaged
+}
+
+pub proof fn changed_save_is_damaged(
+  log: CuringLog,
+  bytes: [u8],
+  changed: [u8],
+  at: Int,
+  byte: u8,
+) {
+  require log.is_saved_in(bytes), 0 <= at < save_size(log.capacity()), byte != bytes[at]
+  require changed == bytes.with_item_at(at, byte)
+  claim CuringLog.restore(changed) fails :damaged
+
+  prove every other: CuringLog { not other.is_saved_in(changed) } by {
+    saves.change_shows(
+      bytes,
+      log.settings(),
+      log.spans().remaining(),
+      at,
+      byte,
+      other.settings(),
+      other.spans().remaining(),
+    )
+  }
 }

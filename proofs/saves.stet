@@ -1,4 +1,4 @@
-// Why a save gives back what was put in it.
+// Why a save gives back what was put in it, and why one changed byte always shows.
 
 part of saves
 
@@ -20,5 +20,77 @@ proof fn spans_stay(after: [u8], before: [u8], spans: [Span]) {
 
   prove every at in 80..=72 + 64 * spans.size { word(after, at) == word(before, at) } by {
     word_stays(after, before, at)
+  }
+}
+
+proof fn word_fixes_bytes(a: [u8], b: [u8], at: Int) {
+  require 0 <= at, at + 8 <= a.size, at + 8 <= b.size, word(a, at) == word(b, at)
+  claim every k in at..at + 8 { a[k] == b[k] }
+
+  loads_same(a, at, b, at)
+}
+
+proof fn words_fix_bytes(a: [u8], b: [u8], from: Int, words: Int) {
+  require 0 <= from, 0 <= words, from + 8 * words <= min(a.size, b.size)
+  require every i in 0..words { word(a, from + 8 * i) == word(b, from + 8 * i) }
+  claim every k in from..from + 8 * words { a[k] == b[k] }
+
+  if words > 0 {
+    words_fix_bytes(a, b, from, words - 1)
+    word_fixes_bytes(a, b, from + 8 * (words - 1))
+  }
+}
+
+proof fn spans_fix_bytes(a: [u8], b: [u8], spans: [Span]) {
+  require has_spans(a, spans), has_spans(b, spans), 80 + 64 * spans.size <= min(a.size, b.size)
+  claim every k in 80..80 + 64 * spans.size { a[k] == b[k] }
+
+  if spans.size > 0 {
+    spans_fix_bytes(a, b, spans[..spans.size - 1])
+    words_fix_bytes(a, b, 80 + 64 * (spans.size - 1), 8)
+  }
+}
+
+// The layout leaves no byte open.
+internal proof fn layout_fixes_bytes(a: [u8], b: [u8], settings: Settings, spans: [Span]) {
+  require is_save_of(a, settings, spans), is_save_of(b, settings, spans)
+  claim a[..size_for(settings.capacity)] == b[..size_for(settings.capacity)]
+
+  size = size_for(settings.capacity)
+  spans_fix_bytes(a, b, spans)
+  prove a[80..size] == b[80..size]
+  words_fix_bytes(a, b, 0, 9)
+  prove a[..72] == b[..72]
+  word_fixes_bytes(a, b, 72)
+}
+
+internal proof fn change_shows(
+  bytes: [u8],
+  settings: Settings,
+  spans: [Span],
+  at: Int,
+  byte: u8,
+  other_settings: Settings,
+  other_spans: [Span],
+) {
+  require is_save_of(bytes, settings, spans),
+    0 <= at < size_for(settings.capacity),
+    byte != bytes[at]
+  claim not is_save_of(bytes.with_item_at(at, byte), other_settings, other_spans)
+
+  changed = bytes.with_item_at(at, byte)
+  size = size_for(settings.capacity)
+  if at < 72 {
+    word_stays(changed, bytes, 72)
+    prove changed[..72] == bytes[..72].with_item_at(at, byte)
+    crc.crc32_shows_change(0, bytes[..72], at, byte)
+  } else if at < 80 {
+    prove changed[..72] == bytes[..72]
+    if word(changed, 72) == word(bytes, 72) { word_fixes_bytes(changed, bytes, 72) }
+  } else {
+    word_stays(changed, bytes, 8)
+    word_stays(changed, bytes, 64)
+    prove changed[80..size] == bytes[80..size].with_item_at(at - 80, byte)
+    crc.crc32_shows_change(0, bytes[80..size], at - 80, byte)
   }
 }
