@@ -1,0 +1,72 @@
+// README.md's logger, on a device whose battery keeps going flat.
+
+import curelog { CuringLog, Place, RestoreError, Temperature, Time, all_time, save_size }
+
+port Device {
+  read(place: Place) -> List<u8>
+  write(place: Place, bytes: [u8]) -> Bool  // Whether all of them were stored.
+  next_reading() -> (Time, Temperature)?
+}
+
+// Returns the log, and the place for its next save.
+fn start_up() -> (CuringLog, Place) {
+  (log, place) = CuringLog.restore_latest(Device.read(:first), Device.read(:second)) catch problem {
+    if problem == :damaged { Log.line("{problem}, so a new one begins") }
+    return (CuringLog(capacity: 48, interval: 3600, base: 10), :first)
+  }
+
+  (log, place.other())
+}
+
+fn run_logger() {
+  var (log, place) = start_up()
+  var buffer = List.filled(save_size(log.capacity()), u8(0))
+  while Device.next_reading() is some((at, temperature)) {
+    log.record(at, temperature) catch problem {
+      Log.line("{problem}")
+      continue
+    }
+
+    // After a write that failed, the other place has the only sound save, so it's left alone.
+    log.save(edit buffer)
+    if Device.write(place, buffer) { place = place.other() }
+  }
+}
+
+// It reads 30 each hour until `flat_at`. Each write from `torn_from` on stops after `torn_size`.
+type FakeDevice {
+  places: List<List<u8>> = List.filled(2, List.filled(4096, u8(255))),
+  hour: Int = 0,
+  flat_at: Int = 0,
+  torn_from: Int = 0,
+  torn_size: Size = 0,
+}
+
+FakeDevice is Device {
+  fn read(self, place: Place) -> List<u8> { @places[Int(place)] }
+
+  fn write(edit self, place: Place, bytes: [u8]) -> Bool {
+    size = if @hour < @torn_from { bytes.size } else { @torn_size }
+    @places[Int(place)][..size].copy_from(bytes[..size])
+    size == bytes.size
+  }
+
+  fn next_reading(edit self) -> (Time, Temperature)? {
+    if @hour == @flat_at { return none }
+    @hour += 1
+    (@hour * 3600, 30)
+  }
+}
+
+test "a logger loses only the readings whose saves were torn" {
+  var device = FakeDevice { torn_size: each(0, 60, 80, 100) }
+  (stored, torn) = (each(1..=3), each(0..=2))
+  for life in 1..=40 {
+    device.torn_from = device.hour + stored + 1
+    device.flat_at = device.hour + stored + torn
+    with Device = edit device { run_logger() }
+
+    (log, _) = CuringLog.restore_latest(device.places[0], device.places[1])
+    expect log.degree_hours(all_time, 10).lower.units == 20_00 * stored * life
+  }
+}
