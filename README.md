@@ -55,11 +55,16 @@ demo/main.stet is a longer example, of a wall that cures for two weeks.
 | Call | What it does |
 |-|-|
 | `CuringLog(capacity, interval, range, base)` | Allocates room for `capacity` spans, at 100 bytes each. `interval` is the logger's, in seconds. `range` and `base` may be left out. |
+| `capacity()` | Returns the capacity. `interval`, `range` and `base` are fields. |
 | `record(at, temperature)` | Adds a reading. It fails with `OutOfOrder` unless `at` is later than the last one, and otherwise with `OutOfRange` if the temperature is outside the sensor's range. A refused reading changes nothing. |
 | `degree_hours(period, base)` | Returns a `lower` and an `upper` bound on the degree-hours above `base`. Time below the base counts as nothing. |
 | `has_reached(period, base, target)` | Says whether that lower bound is at least `target`. |
 | `envelope(period)` | Returns a `low` and a `high` for the period's readings, or none if it touches no span. |
 | `spans()` | Goes through the spans, oldest first. Each has `start`, `end`, `readings`, `recorded` (seconds), `low`, `high`, `sum` and `earned` (above the log's base, or 0 without one). The last two are in hundredths of a degree times seconds. |
+| `save_size(capacity)` | Returns the bytes that a save takes, which is 80, plus 64 for each span of the capacity. |
+| `save(edit buffer)` | Writes the log at the start of `buffer`, and leaves any spare bytes alone. It fails with `BufferTooSmall { needed }`, and then changes nothing. |
+| `CuringLog.restore(bytes)` | Sets up the log that was saved at the start of `bytes`, with the settings that it had. It fails with a `RestoreError`, which is `:blank` for no bytes, all 0 or all 255, and `:damaged` for anything else that isn't a sound save. |
+| `CuringLog.restore_latest(first, second)` | Restores the sound save whose last reading is later, or the first on a tie, and returns the log and its `Place`. If neither is sound, it fails as `:blank` when both are blank, and otherwise as `:damaged`. |
 
 - **A reading stands for the time since the one before it, up to one interval.** The rest of a longer
   wait is a gap. The first reading stands for the interval before it, so begin your periods at the
@@ -83,6 +88,79 @@ demo/main.stet is a longer example, of a wall that cures for two weeks.
   yes was right, so keep it, as the demo does. That never happens for `all_time` above the log's
   base.
 
+## Saving and restoring
+Your program stores the bytes. Power can fail during a save, so keep two places, and save to them by
+turns. Here `Device` stands for your own storage and sensor.
+
+```stet
+import site/curelog { CuringLog, Place, Temperature, Time, save_size }
+
+port Device {
+  read(place: Place) -> List<u8>
+  write(place: Place, bytes: [u8]) -> Bool  // Whether all of them were stored.
+  next_reading() -> (Time, Temperature)?
+}
+
+// Returns the log, and the place for its next save.
+fn start_up() -> (CuringLog, Place) {
+  (log, place) = CuringLog.restore_latest(Device.read(:first), Device.read(:second)) catch problem {
+    if problem == :damaged { Log.line("{problem}, so a new one begins") }
+    return (CuringLog(capacity: 48, interval: 3600, base: 10), :first)
+  }
+
+  (log, place.other())
+}
+
+fn run_logger() {
+  var (log, place) = start_up()
+  var buffer = List.filled(save_size(log.capacity()), u8(0))
+  while Device.next_reading() is some((at, temperature)) {
+    log.record(at, temperature) catch problem {
+      Log.line("{problem}")
+      continue
+    }
+
+    // After a write that failed, the other place has the only sound save, so it's left alone.
+    log.save(edit buffer)
+    if Device.write(place, buffer) { place = place.other() }
+  }
+}
+```
+
+- **The clock must carry on across a restart.** If it starts again from zero, every reading is
+  refused as out of order until it passes the last one that was saved.
+- **Blank both places for a new pour,** by filling each with 0 or with 255. Otherwise the logger
+  restores the old pour, and counts its warmth for the new one.
+- **A careful forgery can't be detected.** The checks are for accidents, and anyone can make them
+  come out right. A forged log can't cause a panic, but its answers mean nothing.
+- **Readings after the last save are lost,** and their time is like any other outage. So a restored
+  log may be short of a target that was reported after its save.
+
+### The bytes
+A save is a row of 8-byte words. Each number is little-endian two's complement, and each temperature
+is in hundredths of a degree. The checks are the CRC-32 of zlib and PNG, from 0 to 2^32 - 1.
+
+| Offset | Word |
+|-:|-|
+| 0 | The seven ASCII letters `CURELOG`, and then one byte for the version, which is 1 |
+| 8 | The capacity |
+| 16 | The interval |
+| 24, 32 | The lowest and the highest of the sensor's range, which are -100000 and 100000 if it was left out |
+| 40, 48 | 1 and the base, or 0 and 0 if there's none |
+| 56 | The number of spans |
+| 64 | The check of the bytes from 80 to the save's end |
+| 72 | The check of the 72 bytes before it |
+| 80 + 64 × i | Span i, counting from 0 for the oldest: `start`, `end`, `readings`, `recorded`, `low`, `high`, `sum` and `earned` |
+
+After the last span there are zeros, up to the save's end at 80 + 64 × the capacity. Even if both
+checks are right, a save is damaged when:
+- It departs from this layout, or has a number that's beyond its type's range.
+- Its spans overlap, are out of order, outnumber the capacity or leave the sensor's range.
+- A span has more recorded time than its length, or than an interval for each reading. It needs at
+  least one reading and a second for each, and a lone reading has no gap and one temperature.
+- A span has a sum or earnings that its low and high rule out, given that each was read for at least
+  a second.
+
 ## Speed
 `record` takes time in the logarithm of the capacity, and a query looks at each span once. On ten
 years of readings at one a minute (`stet build bench/main.stet`), one core took:
@@ -93,10 +171,13 @@ years of readings at one a minute (`stet build bench/main.stet`), one core took:
 | 1,024 | 16 to 90 ns | 3 to 7 µs |
 | 65,536 | 50 to 150 ns | 0.2 to 0.8 ms |
 
+With 1,024 spans, a save took about 10 µs, and restoring from two places about 0.1 ms.
+
 ## What's proved
 These hold for every capacity and every sequence of readings, with or without either setting. The
 *true* degree-hours are what you'd get by keeping every reading that was taken, and holding each
-one's temperature for the time that it stands for.
+one's temperature for the time that it stands for. They all hold for a restored log too, counting the
+readings from before its save, so long as its bytes are ones that a log saved.
 
 **The spans**
 - They never overlap, and `spans()` gives each of them once, oldest first.
@@ -129,9 +210,22 @@ one's temperature for the time that it stands for.
   so none of the period's readings is outside it. Both were really read, and until the first merger
   they're among the period's own readings.
 
+**Saves**
+- Saving fails exactly when the buffer is too small, and then gives the size needed and changes
+  nothing. Otherwise it writes the layout above, and leaves the spare bytes alone.
+- Every save restores, whatever bytes come after it, to a log with the same settings and spans. That
+  log gives the same answers, and takes, refuses and merges every later reading in the same way.
+- The same settings and readings give the same bytes, whether or not the log was ever restored.
+- A save that's cut short (but not to nothing), or has any one byte changed, fails as damaged.
+- Restoring takes only bytes that have the layout, with spans that pass the checks above. It fails
+  as blank exactly when there are no bytes, or all are 0, or all are 255.
+- Given two places, it succeeds if either is sound, never passes over a later save or the first on a
+  tie, and names the place that it took. It fails as blank exactly when both are blank.
+
 **The calls**
-- None of them panics or runs forever.
-- Recording, querying and going through the spans never allocate.
+- None of them panics or runs forever, whatever bytes a log is restored from.
+- Recording, querying, saving and going through the spans never allocate.
+- Restoring allocates nothing when it fails. Given two places, it sets up only one log.
 
 The doubt is the sum of what each span has forgotten. A span's range is its high less its low.
 
@@ -160,8 +254,11 @@ The doubt is the sum of what each span has forgotten. A span's range is its high
   check what comes from outside with `Time.of`, `Temperature.of`, `Period.of` and `SensorRange.of`.
 - **One time that's far in the future stops the log.** It's taken as the end of a long outage, and
   then every reading with the right time is refused. If your clock can leap, check it first.
-- **Setup can run out of memory.** The proofs assume that it doesn't, and they assume that Stet's
-  standard library keeps its own claims.
+- **Other damage to a save can slip through,** such as a write that stopped part-way over an older
+  one. That it's about once in four billion at most rests on CRC-32, and isn't proved.
+- **Setup can run out of memory,** and so can restoring a sound save, which takes 100 bytes for each
+  64 that it's given. The proofs assume that it doesn't, and they assume that Stet's standard library
+  keeps its own claims.
 - **That nothing allocates is checked on this package's own build,** and not for JavaScript. To have
   it checked in your program, write `claim never allocates` in the function that calls the log.
 
@@ -170,9 +267,12 @@ The doubt is the sum of what each span has forgotten. A span's range is its high
 - That two logs with the same readings, of which only one has a base, end up with the same spans
   apart from their earnings. Each is proved to merge by the same rule, which doesn't use the base.
 - That a setting which is left out means no base, or any temperature.
-- The messages of an `OutOfOrder` and an `OutOfRange`.
+- That the logger above loses only the readings whose saves were torn (tests/logger.tests).
+- The failures' messages.
 
 The proofs' own definitions could be wrong, so the tests also compare the package with a plain
 version that keeps every reading (tests/model.tests), with up to 152 spans. test/long_run.stet runs
 ten years of readings through up to 65,536 spans, and then checks 300 mergers against a full search.
-It runs the ten years again with both settings and a faulty sensor.
+It runs the ten years again with both settings and a faulty sensor. Both also run logs that are
+saved and restored along the way, and tests/saving.tests has one save's bytes as Python made them
+from the layout.
