@@ -258,7 +258,7 @@ The doubt is the sum of what each span has forgotten. A span's range is its high
   one. That it's about once in four billion at most rests on CRC-32, and isn't proved.
 - **Setup can run out of memory,** and so can restoring a sound save, which takes 100 bytes for each
   64 that it's given. The proofs assume that it doesn't, and they assume that Stet's standard library
-  keeps its own claims.
+  keeps its own claims. That a failed restore allocates nothing rests on Stet's model of memory.
 - **That nothing allocates is checked on this package's own build,** and not for JavaScript. To have
   it checked in your program, write `claim never allocates` in the function that calls the log.
 

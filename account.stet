@@ -5,7 +5,7 @@ import ./merging { is_fitted, is_in_order, merges }
 import ./runs { adding_divides, divides, holds, merging_divides, spans_are_drawn_from }
 import ./span {
   Span, bounds_are_within_doubt, earnings_tighten, lone_is_exact, merger_agrees, merger_is_possible,
-  merger_widens, whole_is_its_earnings,
+  merger_widens,
 }
 import ./units { Interval, Period, Reading, SensorRange, Temperature, time_limit }
 
@@ -184,10 +184,6 @@ internal proof fn fitting_keeps_possible(
 internal proof fn fitting_keeps_earnings(after: [Span], before: [Span], capacity: Int) {
   require is_fitted(after, before, capacity)
   claim after.sum(span => span.earned) == before.sum(span => span.earned)
-
-  if range_list(0, capacity).first_where(at => merges(after, before, at)) is some(at) {
-    merged_sum(after, before, at, span => span.earned)
-  }
 }
 
 // With as many spans as readings, nothing has been merged.
@@ -205,19 +201,10 @@ internal proof fn recorded_is_limited(spans: [Span]) {
   if spans.size > 0 { recorded_is_limited(spans[..spans.size - 1]) }
 }
 
-proof fn in_exactly_one(spans: [Span], reading: Reading) {
-  require is_in_order(spans), any span in spans { holds(span, reading) }
-  claim spans.count(span => span.start < reading.end and reading.start < span.end) == 1
-
-  if not holds(spans[spans.size - 1], reading) { in_exactly_one(spans[..spans.size - 1], reading) }
-}
-
 internal proof fn each_in_exactly_one(spans: [Span], readings: [Reading]) {
   require is_in_order(spans), holds_each(spans, readings)
   claim every reading in readings {
     spans.count(span => span.start < reading.end and reading.start < span.end) == 1
-  } by {
-    in_exactly_one(spans, reading)
   }
 }
 
@@ -267,10 +254,7 @@ internal proof fn all_earnings_count(spans: [Span], period: Period, base: Temper
   require spans.all(span => span.agrees_with(base))
   claim total_least(spans, period, base, base) == spans.sum(span => span.earned)
 
-  if spans.last() is some(last) {
-    whole_is_its_earnings(last, period, base)
-    all_earnings_count(spans[..spans.size - 1], period, base)
-  }
+  if spans.last() is some(last) { all_earnings_count(spans[..spans.size - 1], period, base) }
 }
 
 // Every reading is wholly in the period, and none is below the base unless it's the log's own.

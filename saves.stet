@@ -91,8 +91,9 @@ internal fn write(edit buffer: [u8], settings: Settings, timeline: Timeline) {
   var count = 0
   for span in timeline.in_order() {
     invariant 0 <= count <= timeline.spans.size and _rest.remaining() == timeline.spans[count..]
+
+    // The spans so far are in place, and storing the next doesn't disturb them.
     invariant has_spans(buffer, timeline.spans[..count])
-    invariant is_same_outside(buffer, old buffer, 0, size)
 
     spec before = buffer
     store_span(edit buffer, header_size + count * span_size, span)
@@ -125,9 +126,7 @@ fn store_header(edit bytes: [u8], settings: Settings, count: Int, spans_check: u
   store(edit bytes, 48, settings.base?.units else 0)
   store(edit bytes, 56, count)
   store(edit bytes, spans_check_at, spans_check)
-  spec checked = bytes[..header_check_at]
   store(edit bytes, header_check_at, crc.crc32(0, bytes[..header_check_at]))
-  prove bytes[..header_check_at] == checked
 }
 
 fn store_span(edit bytes: [u8], at: Size, span: Span) {
@@ -197,7 +196,6 @@ internal fn SoundSave.of(bytes: [u8]) -> SoundSave? {
   for i in 0..count {
     invariant seen.size == i and has_spans(bytes, seen) and are_possible(seen, found)
     invariant latest == (seen.last()?.end else -time_limit)
-    invariant every span in seen { span.end <= latest }
 
     span = try load_span(bytes, header_size + i * span_size)
     if span.start < latest or not span.suits(found.interval, found.range, found.base) {

@@ -17,17 +17,11 @@ proof fn spans_stay(after: [u8], before: [u8], spans: [Span]) {
   require has_spans(before, spans), 80 + 64 * spans.size <= after.size == before.size
   require every at in 80..80 + 64 * spans.size { after[at] == before[at] }
   claim has_spans(after, spans)
-
-  prove every at in 80..=72 + 64 * spans.size { word(after, at) == word(before, at) } by {
-    word_stays(after, before, at)
-  }
 }
 
 proof fn word_fixes_bytes(a: [u8], b: [u8], at: Int) {
   require 0 <= at, at + 8 <= a.size, at + 8 <= b.size, word(a, at) == word(b, at)
   claim every k in at..at + 8 { a[k] == b[k] }
-
-  loads_same(a, at, b, at)
 }
 
 proof fn words_fix_bytes(a: [u8], b: [u8], from: Int, words: Int) {
@@ -56,11 +50,8 @@ internal proof fn layout_fixes_bytes(a: [u8], b: [u8], settings: Settings, spans
   require is_save_of(a, settings, spans), is_save_of(b, settings, spans)
   claim a[..size_for(settings.capacity)] == b[..size_for(settings.capacity)]
 
-  size = size_for(settings.capacity)
   spans_fix_bytes(a, b, spans)
-  prove a[80..size] == b[80..size]
   words_fix_bytes(a, b, 0, 9)
-  prove a[..72] == b[..72]
   word_fixes_bytes(a, b, 72)
 }
 
@@ -80,17 +71,13 @@ internal proof fn change_shows(
 
   changed = bytes.with_item_at(at, byte)
   size = size_for(settings.capacity)
+
+  // The header's check covers a change before it, and the spans' check one after the header. A
+  // change to the header's check itself needs no step.
   if at < 72 {
     word_stays(changed, bytes, 72)
-    prove changed[..72] == bytes[..72].with_item_at(at, byte)
     crc.crc32_shows_change(0, bytes[..72], at, byte)
-  } else if at < 80 {
-    prove changed[..72] == bytes[..72]
-    if word(changed, 72) == word(bytes, 72) { word_fixes_bytes(changed, bytes, 72) }
-  } else {
-    word_stays(changed, bytes, 8)
-    word_stays(changed, bytes, 64)
-    prove changed[80..size] == bytes[80..size].with_item_at(at - 80, byte)
+  } else if at >= 80 {
     crc.crc32_shows_change(0, bytes[80..size], at - 80, byte)
   }
 }

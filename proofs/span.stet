@@ -221,11 +221,6 @@ internal proof fn earnings_tighten(
   prove (span.recorded - span.least_inside(period)) * high <= outside * high
 }
 
-internal proof fn whole_is_its_earnings(span: Span, period: Period, base: Temperature) {
-  require span.agrees_with(base), period.from <= span.start, span.end <= period.to
-  claim span.least(period, base, base) == span.earned
-}
-
 // With the base inside its range, a span can't have been much warmer than a steady one of its mean.
 proof fn ceiling_is_near_the_mean(span: Span, base: Temperature) {
   require span.low < base < span.high
