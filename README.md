@@ -225,7 +225,8 @@ readings from before its save, so long as its bytes are ones that a log saved.
 **The calls**
 - None of them panics or runs forever, whatever bytes a log is restored from.
 - Recording, querying, saving and going through the spans never allocate.
-- Restoring allocates nothing when it fails. Given two places, it sets up only one log.
+- Checking a save never allocates, and a restore that fails sets up no log. Given two places, it sets
+  up only one.
 
 The doubt is the sum of what each span has forgotten. A span's range is its high less its low.
 
@@ -258,7 +259,7 @@ The doubt is the sum of what each span has forgotten. A span's range is its high
   one. That it's about once in four billion at most rests on CRC-32, and isn't proved.
 - **Setup can run out of memory,** and so can restoring a sound save, which takes 100 bytes for each
   64 that it's given. The proofs assume that it doesn't, and they assume that Stet's standard library
-  keeps its own claims. That a failed restore allocates nothing rests on Stet's model of memory.
+  keeps its own claims.
 - **That nothing allocates is checked on this package's own build,** and not for JavaScript. To have
   it checked in your program, write `claim never allocates` in the function that calls the log.
 

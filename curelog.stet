@@ -5,7 +5,6 @@ pub module
 // A panic would lose a log that can't be taken again. This covers every module of the package.
 must not panic
 
-import cost
 import ./account {
   accounts_for, all_count_in_full, total_doubt, total_earned, total_least, total_most,
   total_recorded, total_surely_earned, true_warmth,
@@ -467,7 +466,7 @@ pub fn CuringLog.restore(bytes: [u8]) -> CuringLog fails RestoreError {
   }
 
   claim (fails :blank) == is_blank(bytes)
-  claim if fails { cost.memory() == 0 }
+  claim if fails { Timeline.new never called }
   claim terminates
 
   if SoundSave.of(bytes) is some(save) { return CuringLog.from_save(save) }
@@ -498,7 +497,7 @@ pub fn CuringLog.restore_latest(first: [u8], second: [u8]) -> (CuringLog, Place)
   }
 
   claim (fails :blank) == (is_blank(first) and is_blank(second))
-  claim if fails { cost.memory() == 0 }
+  claim if fails { Timeline.new never called }
   claim Timeline.new.calls.size <= 1
   claim terminates
 

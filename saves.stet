@@ -155,6 +155,8 @@ fn store(edit bytes: [u8], at: Size, number: Int) {
 
 // As new or erased memory is.
 internal fn is_blank(bytes: [u8]) -> Bool {
+  claim never allocates
+
   bytes.all(byte => byte == 0) or bytes.all(byte => byte == 255)
 }
 
