@@ -4,9 +4,10 @@
 None.
 
 ## Rules that must always hold
-These hold with or without a base or a sensor's range at setup. They hold for a restored log too,
-counting the readings from before its save. Those taken after the save are lost, like any in an
-outage, so a restored log that's short of a target that was reported since hasn't taken it back.
+These hold with or without a base or a sensor's range at setup, and however the interval changes.
+They hold for a restored log too, counting the readings from before its save. Those taken after the
+save are lost, like any in an outage, so a restored log that's short of a target that was reported
+since hasn't taken it back.
 
 1. The true degree-hours, for any period and any base, lie within the bounds that I'm given.
 2. I'm told that a target is reached only when the lower bound reaches it.
@@ -24,16 +25,20 @@ outage, so a restored log that's short of a target that was reported since hasn'
     are at most 0.01 apart, however long the logger runs. A target that's been reached for all time,
     above that base, is never taken back.
 11. A refused reading changes nothing, and no reading outside the sensor's range is ever in the log.
-12. A restored log is the log that was saved. It gives the same spans and answers, and goes on to
-    take, refuse and merge every later reading as that one would have.
+12. A restored log is the log that was saved, with the interval that was in force then. It gives the
+    same spans and answers, and goes on to take, refuse and merge every later reading as that one
+    would have.
 13. No bytes make restoring panic, or give a log on which a later call panics.
 14. A save that's cut short, or has any one byte changed, is always refused.
-15. The same settings and readings give the same bytes on every machine, whether or not the log was
-    restored along the way.
+15. The same settings, readings and changes of interval give the same bytes on every machine, whether
+    or not the log was restored along the way.
+16. Changing the interval changes no span, and no answer about the readings already taken.
+17. No reading stands for more than the interval that was in force when it was recorded.
 
 ## Other rules
-- A reading stands for the time since the last one that was taken, up to one interval. The first
-  stands for one interval.
+- A reading stands for the time since the last one that was taken, up to the interval that's in force
+  when it's recorded. The first stands for the whole of that interval.
+- An interval that's replaced before any reading is taken leaves no trace, even in a save.
 - Time below the base earns nothing and takes nothing away.
 - A time far in the future is taken as the end of an outage, since the log can't tell the two apart.
 - A merger's loss is all that the merged span would have forgotten: its temperature range times its
@@ -62,4 +67,6 @@ outage, so a restored log that's short of a target that was reported since hasn'
 - A save is also damaged if a setting is one that setup wouldn't take, or if a byte that a save
   leaves as zero isn't.
 - Of two places, only the time of the last reading decides between two sound saves, even if their
-  settings differ.
+  settings differ. So two saves that differ only by a change of interval tie, and the first is taken.
+- A log doesn't remember its earlier intervals, so a version 2 save has no limit on the time that one
+  reading stood for, beyond its span's length.
