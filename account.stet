@@ -51,6 +51,10 @@ internal spec fn total_surely_earned(spans: [Span], period: Period, base: Temper
 
 internal spec fn total_recorded(spans: [Span]) -> Int { spans.sum(span => span.recorded) }
 
+internal spec fn all_keep_pace(spans: [Span], interval: Interval) -> Bool {
+  every span in spans { span.keeps_pace(interval) }
+}
+
 internal spec fn bounds_warmth(spans: [Span], readings: [Reading], log_base: Temperature?) -> Bool {
   every period: Period {
     every base: Temperature {
@@ -168,17 +172,26 @@ internal proof fn fitting_keeps_possible(
   after: [Span],
   before: [Span],
   capacity: Int,
-  interval: Interval,
   range: SensorRange,
   log_base: Temperature?,
 ) {
   require is_fitted(after, before, capacity)
-  require every span in before { span.is_possible(interval, range, log_base) }
-  claim every span in after { span.is_possible(interval, range, log_base) }
+  require every span in before { span.is_possible(range, log_base) }
+  claim every span in after { span.is_possible(range, log_base) }
 
   if range_list(0, capacity).first_where(at => merges(after, before, at)) is some(at) {
-    merger_is_possible(after[at], before[at], before[at + 1], interval, range, log_base)
+    merger_is_possible(after[at], before[at], before[at + 1], range, log_base)
   }
+}
+
+internal proof fn fitting_keeps_pace(
+  after: [Span],
+  before: [Span],
+  capacity: Int,
+  interval: Interval,
+) {
+  require is_fitted(after, before, capacity)
+  claim if all_keep_pace(before, interval) { all_keep_pace(after, interval) }
 }
 
 internal proof fn fitting_keeps_earnings(after: [Span], before: [Span], capacity: Int) {

@@ -6,8 +6,8 @@ pub module
 must not panic
 
 import ./account {
-  accounts_for, all_count_in_full, total_doubt, total_earned, total_least, total_most,
-  total_recorded, total_surely_earned, true_warmth,
+  accounts_for, all_count_in_full, all_keep_pace, total_doubt, total_earned, total_least,
+  total_most, total_recorded, total_surely_earned, true_warmth,
 }
 import ./merging { is_fitted, is_in_order }
 import ./runs { divides }
@@ -61,7 +61,7 @@ pub type CuringLog {
   timeline: Timeline,
 }
   claim @latest == (@timeline.spans.last()?.end else -time_limit)
-  claim every each in @timeline.spans { each.is_possible(@interval, @range, @base) }
+  claim every each in @timeline.spans { each.is_possible(@range, @base) }
 
 // The log is a true account of these readings. A new log is one of none, and `record` adds each
 // that it takes. The claims about answers hold for any such readings, so they depend only on what
@@ -170,6 +170,11 @@ pub fn CuringLog.record(edit self, at: Time, temperature: Temperature)
     is_fitted(@timeline.spans, old @timeline.spans + [Span.of(taken, @base)], @timeline.capacity())
   }
 
+  // No reading makes a span slower than the interval, so none turns a save into a version 2.
+  claim if all_keep_pace(old @timeline.spans, @interval) {
+    all_keep_pace(@timeline.spans, @interval)
+  }
+
   // No earnings are ever lost.
   claim @timeline.spans.sum(each => each.earned) >= (old @timeline.spans).sum(each => each.earned)
   claim @interval == old @interval and @timeline.capacity() == (old @timeline).capacity()
@@ -188,9 +193,14 @@ pub fn CuringLog.record(edit self, at: Time, temperature: Temperature)
     @timeline.spans,
     before + [newest],
     @timeline.capacity(),
-    @interval,
     @range,
     @base,
+  )
+  proof account.fitting_keeps_pace(
+    @timeline.spans,
+    before + [newest],
+    @timeline.capacity(),
+    @interval,
   )
   proof account.fitting_keeps_earnings(@timeline.spans, before + [newest], @timeline.capacity())
   prove every readings: [Reading] {

@@ -5,6 +5,7 @@
 // bytes are checked, and could slip through.
 
 import crc
+import ./account { all_keep_pace }
 import ./merging { is_in_order }
 import ./span { Span }
 import ./timeline { Timeline }
@@ -20,8 +21,12 @@ internal data Settings {
   base: Temperature?,
 }
 
-// The letters CURELOG and then the version, which is 1, as a word.
-const mark = 0x01_47_4f_4c_45_52_55_43
+// The letters CURELOG and then the version, as a word. Version 1 has no span that's slower than its
+// interval. Version 2 has one, and is otherwise the same. The spans decide which it is, so a log
+// needn't remember its earlier intervals, and has only one save.
+fn mark(has_slower_span: Bool) -> Int {
+  if has_slower_span { 0x02_47_4f_4c_45_52_55_43 } else { 0x01_47_4f_4c_45_52_55_43 }
+}
 
 const spans_check_at = 64
 const header_check_at = 72
@@ -33,9 +38,10 @@ internal fn size_for(capacity: Capacity) -> Size { header_size + capacity * span
 // The layout, as README.md gives it. The bytes begin with the save of these settings and spans.
 internal spec fn is_save_of(bytes: [u8], settings: Settings, spans: [Span]) -> Bool {
   size = 80 + 64 * settings.capacity
+  version = if all_keep_pace(spans, settings.interval) { 1 } else { 2 }
   size <= bytes.size
     and spans.size <= settings.capacity
-    and word(bytes, 0) == mark
+    and word(bytes, 0) == 0x47_4f_4c_45_52_55_43 + version * (1 << 56)
     and has_settings(bytes, settings)
     and word(bytes, 56) == spans.size
     and word(bytes, 64) == crc.crc32_of(0, bytes[80..size])
@@ -77,9 +83,7 @@ spec fn word(bytes: [u8], at: Int) -> Int {
 
 // A log with these settings could have these spans.
 internal spec fn are_possible(spans: [Span], settings: Settings) -> Bool {
-  is_in_order(spans) and every span in spans {
-    span.is_possible(settings.interval, settings.range, settings.base)
-  }
+  is_in_order(spans) and every span in spans { span.is_possible(settings.range, settings.base) }
 }
 
 internal fn write(edit buffer: [u8], settings: Settings, timeline: Timeline) {
@@ -88,9 +92,10 @@ internal fn write(edit buffer: [u8], settings: Settings, timeline: Timeline) {
   claim is_same_outside(buffer, old buffer, 0, size_for(settings.capacity))
 
   size = size_for(settings.capacity)
-  var count = 0
+  var count = 0, has_slower_span = false
   for span in timeline.in_order() {
     invariant 0 <= count <= timeline.spans.size and _rest.remaining() == timeline.spans[count..]
+    invariant has_slower_span == not all_keep_pace(timeline.spans[..count], settings.interval)
 
     // The spans so far are in place, and storing the next doesn't disturb them.
     invariant has_spans(buffer, timeline.spans[..count])
@@ -98,6 +103,7 @@ internal fn write(edit buffer: [u8], settings: Settings, timeline: Timeline) {
     spec before = buffer
     store_span(edit buffer, header_size + count * span_size, span)
     proof spans_stay(buffer, before, timeline.spans[..count])
+    if span.is_slower_than(settings.interval) { has_slower_span = true }
     count += 1
   }
 
@@ -106,18 +112,24 @@ internal fn write(edit buffer: [u8], settings: Settings, timeline: Timeline) {
   buffer[header_size + count * span_size..size].fill(0)
   spans_check = crc.crc32(0, buffer[header_size..size])
   spec body = buffer[header_size..size]
-  store_header(edit buffer, settings, count, spans_check)
+  store_header(edit buffer, mark(has_slower_span), settings, count, spans_check)
   prove buffer[header_size..size] == body
   proof spans_stay(buffer, with_spans, timeline.spans)
 }
 
-fn store_header(edit bytes: [u8], settings: Settings, count: Int, spans_check: u32) {
+fn store_header(
+  edit bytes: [u8],
+  first_word: Int,
+  settings: Settings,
+  count: Int,
+  spans_check: u32,
+) {
   require header_size <= bytes.size
-  claim word(bytes, 0) == mark and has_settings(bytes, settings) and word(bytes, 56) == count
+  claim word(bytes, 0) == first_word and has_settings(bytes, settings) and word(bytes, 56) == count
   claim word(bytes, 64) == spans_check and word(bytes, 72) == crc.crc32_of(0, bytes[..72])
   claim is_same_outside(bytes, old bytes, 0, header_size)
 
-  store(edit bytes, 0, mark)
+  store(edit bytes, 0, first_word)
   store(edit bytes, 8, settings.capacity)
   store(edit bytes, 16, settings.interval)
   store(edit bytes, 24, settings.range.lowest.units)
@@ -184,7 +196,7 @@ internal fn SoundSave.of(bytes: [u8]) -> SoundSave? {
 
   claim never allocates
 
-  if bytes.size < header_size or load(bytes, 0) != mark { return none }
+  if bytes.size < header_size { return none }
   if load(bytes, header_check_at) != crc.crc32(0, bytes[..header_check_at]) { return none }
   found = try load_settings(bytes)
   count = load(bytes, 56)
@@ -193,21 +205,21 @@ internal fn SoundSave.of(bytes: [u8]) -> SoundSave? {
   if load(bytes, spans_check_at) != crc.crc32(0, bytes[header_size..size]) { return none }
   if bytes[header_size + count * span_size..size].any(byte => byte != 0) { return none }
 
-  var latest: Time = -time_limit
+  var latest: Time = -time_limit, has_slower_span = false
   spec var seen = List<Span>()
   for i in 0..count {
     invariant seen.size == i and has_spans(bytes, seen) and are_possible(seen, found)
     invariant latest == (seen.last()?.end else -time_limit)
+    invariant has_slower_span == not all_keep_pace(seen, found.interval)
 
     span = try load_span(bytes, header_size + i * span_size)
-    if span.start < latest or not span.suits(found.interval, found.range, found.base) {
-      return none
-    }
-
+    if span.start < latest or not span.suits(found.range, found.base) { return none }
+    if span.is_slower_than(found.interval) { has_slower_span = true }
     latest = span.end
     spec seen = seen + [span]
   }
 
+  if load(bytes, 0) != mark(has_slower_span) { return none }
   SoundSave { bytes, count, settings: found, latest, spans: proof_only(seen) }
 }
 

@@ -56,16 +56,10 @@ internal fn Span.checked(
 }
 
 // It's false for a span that no log with these settings could have.
-internal fn Span.suits(
-  self,
-  interval: Interval,
-  range: SensorRange,
-  log_base: Temperature?,
-) -> Bool {
-  claim result == @is_possible(interval, range, log_base)
+internal fn Span.suits(self, range: SensorRange, log_base: Temperature?) -> Bool {
+  claim result == @is_possible(range, log_base)
 
   if @low < range.lowest or @high > range.highest { return false }
-  if @recorded > i128(@readings) * interval { return false }
 
   // The low and the high were each read for at least a second.
   spread = @high.units - @low.units
@@ -76,6 +70,14 @@ internal fn Span.suits(
   base = log_base else return @earned == 0
   least = max(above(@high, base), @sum - base.units * @recorded + above(base, @low))
   least <= @earned <= @most_in_all(base)
+}
+
+// Whether it has more recorded time than its readings could stand for at this interval, so that
+// some must have been taken at a longer one.
+internal fn Span.is_slower_than(self, interval: Interval) -> Bool {
+  claim result == not @keeps_pace(interval)
+
+  @recorded > i128(@readings) * interval
 }
 
 internal fn Span.merged(self, later: Span) -> Span {

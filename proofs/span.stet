@@ -30,16 +30,10 @@ internal spec fn Span.agrees_with(self, log_base: Temperature?) -> Bool {
 
 // What the spans of a log with these settings always meet. A span's low and high were each read for
 // at least a second, so its sum and its earnings have to leave room for both.
-internal spec fn Span.is_possible(
-  self,
-  interval: Interval,
-  range: SensorRange,
-  log_base: Temperature?,
-) -> Bool {
+internal spec fn Span.is_possible(self, range: SensorRange, log_base: Temperature?) -> Bool {
   spread = @high.units - @low.units
   range.lowest <= @low
     and @high <= range.highest
-    and @recorded <= @readings * interval
     and @low.units * @recorded + spread <= @sum <= @high.units * @recorded - spread
     and @agrees_with(log_base)
     and if log_base is some(base) {
@@ -48,6 +42,11 @@ internal spec fn Span.is_possible(
     } else {
       @earned == 0
     }
+}
+
+// It has no more recorded time than an interval for each reading.
+internal spec fn Span.keeps_pace(self, interval: Interval) -> Bool {
+  @recorded <= @readings * interval
 }
 
 spec fn Span.ceiling(self, base: Temperature) -> Int {
@@ -287,13 +286,12 @@ internal proof fn merger_is_possible(
   both: Span,
   a: Span,
   b: Span,
-  interval: Interval,
   range: SensorRange,
   log_base: Temperature?,
 ) {
   require both.is_merger_of(a, b)
-  require a.is_possible(interval, range, log_base), b.is_possible(interval, range, log_base)
-  claim both.is_possible(interval, range, log_base)
+  require a.is_possible(range, log_base), b.is_possible(range, log_base)
+  claim both.is_possible(range, log_base)
 
   merger_agrees(both, a, b, log_base)
 }

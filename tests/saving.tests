@@ -38,6 +38,13 @@ const version_1 = "435552454c4f4701 0100000000000000 100e000000000000 60f0ffffff
   + "0200000000000000 201c000000000000 18fcffffffffffff b80b000000000000 "
   + "00dd6d0000000000 00dd6d0000000000"
 
+// The same log, with an interval of 600, which is less than its readings stand for.
+const version_2 = "435552454c4f4702 0100000000000000 5802000000000000 60f0ffffffffffff "
+  + "2823000000000000 0100000000000000 e803000000000000 0100000000000000 "
+  + "89b9247b00000000 29eead4400000000 0000000000000000 201c000000000000 "
+  + "0200000000000000 201c000000000000 18fcffffffffffff b80b000000000000 "
+  + "00dd6d0000000000 00dd6d0000000000"
+
 test "a save has exactly the bytes of the layout" {
   bytes = saved(with_both_settings())
   expect bytes.starts_with("CURELOG") and bytes[7] == 1
@@ -91,6 +98,13 @@ test "a restored log has its settings, and the time of its last reading" {
   log.record(4 * hour, -10)
   expect log.degree_hours(all_time, 10) == exactly(40)
   expect log.degree_hours(all_time, 0) == Bounds { lower: 40, upper: 60 }
+}
+
+test "a version 2 save is restored, though its span is slower than its interval" {
+  bytes = codec.from_hex(version_2.replace(" ", "")) else panic("it's hex")
+  log = CuringLog.restore(bytes)
+  expect log.interval == 600 and log.spans().list() == with_both_settings().spans().list()
+  expect saved(log) == bytes
 }
 
 test "a base of zero isn't restored as no base" {
@@ -216,6 +230,7 @@ test "a save whose spans overlap or are out of order is damaged, though its chec
 test "so is one with an unknown version, or a setting or a count that can't be" {
   log = CuringLog(2, hour, probe)
   change = each(
+    (in_header(:mark), 0x03_47_4f_4c_45_52_55_43),
     (in_header(:mark), 0x02_47_4f_4c_45_52_55_43),
     (in_header(:mark), 0x00_47_4f_4c_45_52_55_43),
     (in_header(:capacity), 0),
@@ -268,6 +283,14 @@ test "so is one with more recorded time than its readings can stand for" {
     (in_span(0, :readings), 1),
     (in_header(:interval), 9000),
   ])
+}
+
+test "so is one of any version but 2 with a slower span, or of version 2 without one" {
+  log = hourly(3, [10, 20, 30])
+  version = each(0..=3)
+  mark = (in_header(:mark), 0x47_4f_4c_45_52_55_43 + (version << 56))
+  expect is_refused(log, [mark]) == (version != 1)
+  expect is_refused(log, [mark, (in_header(:interval), hour - 1)]) == (version != 2)
 }
 
 test "so is one with a sum that its low and high rule out" {
