@@ -70,14 +70,12 @@ internal spec fn CuringLog.is_log_of(self, readings: [Reading]) -> Bool {
   accounts_for(@timeline.spans, readings, @base)
     and @timeline.spans.size == min(readings.size, @timeline.capacity())
     and @latest == (readings.last()?.end else -time_limit)
-    and are_believable(readings, @interval, @range)
+    and are_believable(readings, @range)
 }
 
-// No second is counted twice, no reading stands for more than an interval, and none is one that the
-// sensor can't have read.
-spec fn are_believable(readings: [Reading], interval: Interval, range: SensorRange) -> Bool {
+// No second is counted twice, and no reading is one that the sensor can't have read.
+spec fn are_believable(readings: [Reading], range: SensorRange) -> Bool {
   (every i in 1..readings.size { readings[i - 1].end <= readings[i].start })
-    and (every reading in readings { reading.end - reading.start <= interval })
     and (every reading in readings { range.lowest <= reading.temperature <= range.highest })
 }
 
@@ -147,8 +145,19 @@ pub fn CuringLog.new(
 // The most spans that the log can hold.
 pub fn CuringLog.capacity(self) -> Capacity { @timeline.capacity() }
 
+// Changes the interval for the readings that are recorded from now on. Call it just after a
+// reading, since the wait that's under way is judged by the new interval.
+pub fn CuringLog.set_interval(edit self, interval: Interval) {
+  claim identical(self, CuringLog { ..old self, interval })
+  claim every readings: [Reading] { @is_log_of(readings) == (old self).is_log_of(readings) }
+  claim never allocates
+  claim terminates
+
+  @interval = interval
+}
+
 // Adds a reading that was taken at `at`. It stands for the time since the last one, but for no more
-// than one interval, so the rest of a longer wait is a gap that earns nothing.
+// than the interval that's now in force, so the rest of a longer wait is a gap that earns nothing.
 pub fn CuringLog.record(edit self, at: Time, temperature: Temperature)
     fails OutOfOrder | OutOfRange {
   claim fails == (at <= old @latest or temperature < @range.lowest or temperature > @range.highest)
@@ -169,6 +178,9 @@ pub fn CuringLog.record(edit self, at: Time, temperature: Temperature)
     taken = Reading { start: max(old @latest, at - @interval), end: at, temperature }
     is_fitted(@timeline.spans, old @timeline.spans + [Span.of(taken, @base)], @timeline.capacity())
   }
+
+  // However long the wait, the log gains no more time than the interval that's in force.
+  claim total_recorded(@timeline.spans) <= total_recorded(old @timeline.spans) + old @interval
 
   // No reading makes a span slower than the interval, so none turns a save into a version 2.
   claim if all_keep_pace(old @timeline.spans, @interval) {

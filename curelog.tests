@@ -291,3 +291,75 @@ test "the most extreme earnings, over all of time, don't overflow" {
   expect log.degree_hours(all_time, -1000).lower == 1_221_679_586_417.77
   expect log.degree_hours(Period { from: 0, to: 3600 }, -1000) == exactly(2000)
 }
+
+// A log with a base of 10, that has read 30 at each of these times.
+fn warm_at(interval: Interval, times: [Time], capacity: Capacity = 8) -> CuringLog {
+  var log = CuringLog(capacity, interval, base: 10)
+  for at in times { log.record(at, 30) }
+  log
+}
+
+test "after the interval is lengthened, a reading stands for more" {
+  var log = warm_at(600, [600, 1200, 1800]), unchanged = warm_at(600, [600, 1200, 1800])
+  log.set_interval(3600)
+  for at in [5400, 9000] {
+    log.record(at, 20)
+    unchanged.record(at, 20)
+  }
+
+  expect log.degree_hours(all_time, 10) == exactly(30)
+  expect unchanged.degree_hours(all_time, 10) == Bounds { lower: 13.33, upper: 13.34 }
+}
+
+test "after it's shortened, a missed reading is a gap" {
+  var log = warm_at(3600, [3600, 7200])
+  log.set_interval(600)
+  for at in [7800, 10_800] { log.record(at, 30) }
+  expect log.degree_hours(all_time, 10) == Bounds { lower: 46.66, upper: 46.67 }
+  expect log.degree_hours(Period { from: 7800, to: 10_200 }, 10) == exactly(0)
+}
+
+test "a change of interval neither fills an earlier gap nor cuts an earlier reading" {
+  var log = warm_at(600, [600, 3600])
+  log.set_interval(each(3600, 600, 1, 1 << 41))
+  expect log.spans().list() == warm_at(600, [600, 3600]).spans().list()
+  expect log.degree_hours(all_time, 10) == Bounds { lower: 6.66, upper: 6.67 }
+  expect log.degree_hours(Period { from: 600, to: 3000 }, 10) == exactly(0)
+}
+
+test "of several changes the last is in force, even for the first reading" {
+  var log = warm_at(600, [])
+  log.set_interval(60)
+  log.set_interval(3600)
+  expect log.interval == 3600
+  log.record(3600, 30)
+  expect log.degree_hours(all_time, 10) == exactly(20)
+}
+
+test "an outage after a change earns only the new interval" {
+  var log = warm_at(600, [600])
+  log.set_interval(3600)
+  log.record(36_000, 30)
+  expect log.degree_hours(all_time, 10) == Bounds { lower: 23.33, upper: 23.34 }
+  expect log.degree_hours(Period { from: 600, to: 32_400 }, 10) == exactly(0)
+}
+
+test "one span can hold readings from both sides of a change" {
+  var log = warm_at(600, [600], capacity: 1)
+  log.set_interval(3600)
+  log.record(4200, -10)
+  expect log.record(4200, 30) fails OutOfOrder { at: 4200, latest: 4200 }
+  log.record(7800, 30)
+  expect log.spans().map(each => (each.start, each.end, each.readings, each.recorded))
+    == [(0, 7800, 3, 7800)]
+  expect log.degree_hours(all_time, 10) == Bounds { lower: 23.33, upper: 23.34 }
+}
+
+test "a change outlasts a refused reading, and the longest interval counts no second twice" {
+  var log = CuringLog(4, 600, range: probe)
+  log.record(600, 20)
+  log.set_interval(1 << 41)
+  expect log.record(1200, 999.9) fails OutOfRange { .. }
+  log.record(all_time.to, 20)
+  expect log.spans().map(each => (each.start, each.end)) == [(0, 600), (600, all_time.to)]
+}

@@ -13,7 +13,7 @@ import ./units { Capacity, Degrees, Interval, Seconds, SensorRange, Temperature,
 
 part proofs/saves
 
-// What a log was given at setup.
+// What a log was given at setup, but with the interval that's in force.
 internal data Settings {
   capacity: Capacity,
   interval: Interval,

@@ -107,6 +107,48 @@ test "a version 2 save is restored, though its span is slower than its interval"
   expect saved(log) == bytes
 }
 
+test "a log whose interval was shortened is saved as version 2 for as long as a span is slower" {
+  var log = with_both_settings()
+  log.set_interval(600)
+  expect codec.hex(saved(log)) == version_2.replace(" ", "")
+  log.set_interval(hour)
+  expect codec.hex(saved(log)) == version_1.replace(" ", "")
+}
+
+test "a restored log has the interval that was in force when it was saved" {
+  var before = CuringLog(8, 600, base: 10)
+  for at in [600, 1200, 1800] { before.record(at, 30) }
+  before.set_interval(hour)
+
+  var log = restored(before)
+  expect log.interval == hour
+  for at in [5400, 9000] { log.record(at, 20) }
+  expect log.degree_hours(all_time, 10) == exactly(30)
+}
+
+test "so it does after the interval is shortened, whether or not its spans have merged" {
+  var before = hourly(each(1, 8), [30, 30], base: 10)
+  before.set_interval(600)
+
+  var log = restored(before)
+  expect log.interval == 600
+  for at in [7800, 10_800] {
+    log.record(at, 30)
+    log = restored(log)
+  }
+
+  expect log.degree_hours(all_time, 10) == Bounds { lower: 46.66, upper: 46.67 }
+}
+
+test "an interval that no reading was taken at leaves no trace in a save" {
+  temperatures = List.filled(each(0, 3), Temperature(20))
+  var log = hourly(2, temperatures)
+  log.set_interval(each(1, hour, 1 << 41))
+  log = restored(log)
+  log.set_interval(hour)
+  expect saved(log) == saved(hourly(2, temperatures))
+}
+
 test "a base of zero isn't restored as no base" {
   expect restored(hourly(1, [5], base: 0)).base == 0
   expect restored(hourly(1, [5])).base is none
@@ -369,6 +411,13 @@ test "neither the number of readings nor the settings decide between two saves" 
   (log, place) = CuringLog.restore_latest(saved(steady(8)), saved(sparse))
   expect place == :second and saved(log) == saved(sparse)
   expect place_taken(saved(sparse), saved(steady(9))) == :first
+}
+
+test "two saves that differ only by a change of interval tie" {
+  var changed = steady(3)
+  changed.set_interval(each(600, 2 * hour))
+  expect place_taken(saved(steady(3)), saved(changed)) == :first
+  expect place_taken(saved(changed), saved(steady(3))) == :first
 }
 
 test "a save with no readings is the earliest" {
