@@ -82,6 +82,33 @@ fn check_settings(capacity: curelog.Capacity) {
   Console.print("{capacity} spans, with both settings: {bounds.lower} to {bounds.upper}")
 }
 
+// A logger that reads each minute for a day, each hour for the next, and so on. It misses some
+// readings, and is now and then saved and restored just after a change.
+fn check_pace(capacity: curelog.Capacity) {
+  var log = CuringLog(capacity, 60, base: Degrees.units(base)), rng = random.new(capacity)
+  var recorded = 0, warmth = 0
+  for day in 0..minutes / 1440 {
+    interval = if day % 2 == 0 { 60 } else { 3600 }
+    log.set_interval(interval)
+    if day % 99 == 0 { log = CuringLog.restore(saved(log)) }
+    for reading in 1..=86_400 / interval {
+      if rng.below(100) == 0 { continue }
+      hundredths = rng.below(2 * base)
+      log.record(day * 86_400 + reading * interval, Degrees.units(hundredths))
+      recorded += interval
+      warmth += max(0, hundredths - base) * interval
+    }
+  }
+
+  if log.spans().list().sum(span => span.recorded) != recorded { panic("the time doesn't add up") }
+  bounds = log.degree_hours(all_time, Degrees.units(base))
+  if bounds.lower.units != warmth / 3600 or bounds.upper.units != warmth.ceil_div(3600) {
+    panic("the degree-hours at a changing pace aren't exact")
+  }
+
+  Console.print("{capacity} spans, at a changing pace: {bounds.lower} to {bounds.upper}")
+}
+
 // What a merger's loss depends on.
 data Outline { start: Int, end: Int, recorded: Int, low: Int, high: Int }
 
@@ -132,5 +159,6 @@ fn main() {
   for capacity in [1, 64, 65_536] {
     check(capacity)
     check_settings(capacity)
+    check_pace(capacity)
   }
 }

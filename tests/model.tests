@@ -67,11 +67,15 @@ fn restored(log: CuringLog) -> CuringLog {
   CuringLog.restore(saved(log)) catch _ { panic("the save is sound") }
 }
 
+fn pick_interval(edit rng: random.Rng) -> Interval { [1, 7, 600, 3600][rng.below(4)] }
+
 // Gives both logs the same readings, of which some are early, late or after an outage. A narrow
 // spread of temperatures makes many pairs tie. `check` is also given a log that has a base, and one
-// like it that's now and then saved and restored.
+// like it that's now and then saved and restored. Each run is made with one interval, and again
+// with one that keeps changing.
 fn run_with(edit rng: random.Rng, capacity: Int, readings: Int, check: fn(CuringLog, PlainLog)) {
-  interval = [1, 7, 600, 3600][rng.below(4)]
+  changes_pace = each(false, true)
+  var interval = pick_interval(edit rng)
   spread = [0, 1, 300, 100_000][rng.below(4)]
   var log = CuringLog(capacity, interval), plain = PlainLog { capacity, interval }
   base = Degrees.units(rng.below(2 * spread + 1) - spread)
@@ -93,6 +97,14 @@ fn run_with(edit rng: random.Rng, capacity: Int, readings: Int, check: fn(Curing
     check(log_with_base, plain)
 
     restarted.record(at, Degrees.units(temperature)) catch _ { panic("they're in order") }
+    while changes_pace and rng.below(6) == 0 {
+      interval = pick_interval(edit rng)
+      log.set_interval(interval)
+      log_with_base.set_interval(interval)
+      restarted.set_interval(interval)
+      plain.interval = interval
+    }
+
     if rng.below(8) == 0 { restarted = restored(restarted) }
     check(restarted, plain)
   }
@@ -193,6 +205,38 @@ test "a log that's restored along the way is the plain version, and saves the sa
       latest = at
     }
 
+    expect summaries(log) == plain.groups.map(group => summary(group))
+    expect saved(log) == saved(never_restored)
+  }
+}
+
+type Step = read(wait: Interval, temperature: Temperature) | change(Interval) | restart
+
+test "so is one whose interval changes, at any time and to any length" (
+  capacity: FewSpans,
+  interval: Interval,
+  base: Temperature?,
+  steps: List<Step>,
+) {
+  var log = CuringLog(capacity, interval, base: base), plain = PlainLog { capacity, interval }
+  var never_restored = CuringLog(capacity, interval, base: base), latest = all_time.from
+  for step in steps {
+    match step {
+      :read(wait, temperature) => {
+        latest = Time.of(latest + wait) else continue
+        log.record(latest, temperature)
+        never_restored.record(latest, temperature)
+        plain.record(latest, temperature.units)
+      }
+      :change(next) => {
+        log.set_interval(next)
+        never_restored.set_interval(next)
+        plain.interval = next
+      }
+      :restart => log = restored(log)
+    }
+
+    expect log.interval == plain.interval
     expect summaries(log) == plain.groups.map(group => summary(group))
     expect saved(log) == saved(never_restored)
   }
@@ -314,6 +358,7 @@ test "a base at setup loosens no bound, and changes no answer about another base
     all = plain.during(all_time)
     var without_base = CuringLog(plain.capacity, plain.interval)
     for sample in all {
+      without_base.set_interval(sample.end - sample.start)
       without_base.record(sample.end, Degrees.units(sample.temperature)) catch _ {
         panic("the readings are in order")
       }
