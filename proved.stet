@@ -2,8 +2,8 @@
 // proofs, and the package's users can't import it.
 
 import ./curelog {
-  CuringLog, DegreeHours, OutOfOrder, OutOfRange, Period, RestoreError, Span, Temperature, Time,
-  all_time, save_size,
+  CuringLog, DegreeHours, Interval, OutOfOrder, OutOfRange, Period, RestoreError, Span, Temperature,
+  Time, all_time, save_size,
 }
 import ./merging { is_in_order }
 import ./saves
@@ -32,6 +32,22 @@ pub fn is_still_reached(
 
   log.record(at, temperature) catch _ {}
   log.has_reached(all_time, base, target)
+}
+
+// A change of interval changes no span, and no answer about the readings that have been taken.
+pub fn change_and_ask(
+  edit log: CuringLog,
+  interval: Interval,
+  period: Period,
+  base: Temperature,
+  target: DegreeHours,
+) {
+  claim log.spans().remaining() == (old log).spans().remaining()
+  claim log.degree_hours(period, base) == (old log).degree_hours(period, base)
+  claim log.has_reached(period, base, target) == (old log).has_reached(period, base, target)
+  claim log.envelope(period) == (old log).envelope(period)
+
+  log.set_interval(interval)
 }
 
 // A restored log is like the one that was saved, and is a log of the same readings. So whatever is
@@ -89,7 +105,16 @@ pub fn record_in_both(
   outcome_a == outcome_b
 }
 
-// So the same settings and readings give the same bytes, whether or not a log was ever restored.
+// They're still alike after the same change of interval.
+pub fn change_both(edit a: CuringLog, edit b: CuringLog, interval: Interval) {
+  claim if (old a).is_like(old b) { a.is_like(b) }
+
+  a.set_interval(interval)
+  b.set_interval(interval)
+}
+
+// So the same settings, readings and changes give the same bytes, whether or not a log was ever
+// restored.
 pub proof fn like_logs_save_alike(a: CuringLog, b: CuringLog, save_a: [u8], save_b: [u8]) {
   require a.is_like(b), a.is_saved_in(save_a), b.is_saved_in(save_b)
   claim save_a[..save_size(a.capacity())] == save_b[..save_size(a.capacity())]
