@@ -56,6 +56,7 @@ demo/main.stet is a longer example, of a wall that cures for two weeks.
 |-|-|
 | `CuringLog(capacity, interval, range, base)` | Allocates room for `capacity` spans, at 100 bytes each. `interval` is the logger's, in seconds. `range` and `base` may be left out. |
 | `capacity()` | Returns the capacity. `interval`, `range` and `base` are fields. |
+| `set_interval(interval)` | Changes the interval for the readings that are recorded from now on. It takes any that setup would, from 1 to 2^41, and can't fail. |
 | `record(at, temperature)` | Adds a reading. It fails with `OutOfOrder` unless `at` is later than the last one, and otherwise with `OutOfRange` if the temperature is outside the sensor's range. A refused reading changes nothing. |
 | `degree_hours(period, base)` | Returns a `lower` and an `upper` bound on the degree-hours above `base`. Time below the base counts as nothing. |
 | `has_reached(period, base, target)` | Says whether that lower bound is at least `target`. |
@@ -63,7 +64,7 @@ demo/main.stet is a longer example, of a wall that cures for two weeks.
 | `spans()` | Goes through the spans, oldest first. Each has `start`, `end`, `readings`, `recorded` (seconds), `low`, `high`, `sum` and `earned` (above the log's base, or 0 without one). The last two are in hundredths of a degree times seconds. |
 | `save_size(capacity)` | Returns the bytes that a save takes, which is 80, plus 64 for each span of the capacity. |
 | `save(edit buffer)` | Writes the log at the start of `buffer`, and leaves any spare bytes alone. It fails with `BufferTooSmall { needed }`, and then changes nothing. |
-| `CuringLog.restore(bytes)` | Sets up the log that was saved at the start of `bytes`, with the settings that it had. It fails with a `RestoreError`, which is `:blank` for no bytes, all 0 or all 255, and `:damaged` for anything else that isn't a sound save. |
+| `CuringLog.restore(bytes)` | Sets up the log that was saved at the start of `bytes`, with the settings and the interval that it had then. It fails with a `RestoreError`, which is `:blank` for no bytes, all 0 or all 255, and `:damaged` for anything else that isn't a sound save. |
 | `CuringLog.restore_latest(first, second)` | Restores the sound save whose last reading is later, or the first on a tie, and returns the log and its `Place`. If neither is sound, it fails as `:blank` when both are blank, and otherwise as `:damaged`. |
 
 - **A reading stands for the time since the one before it, up to one interval.** The rest of a longer
@@ -73,8 +74,9 @@ demo/main.stet is a longer example, of a wall that cures for two weeks.
   the period from 1:00 to 2:00 has the one taken at 2:00, and not the one taken at 1:00.
 - **Times** are whole seconds from any origin, within ±2^40, such as `Clock.now().seconds()`.
 - **Temperatures** are exact hundredths of a degree within ±1000, all in one scale. A number beyond
-  these limits panics, so check one from outside with `Time.of(n)`, `Temperature.of(degrees)`,
-  `Period.of(from, to)` or `SensorRange.of(lowest, highest)`, which return none.
+  these limits panics, so check one from outside with `Time.of(n)`, `Interval.of(n)`,
+  `Temperature.of(degrees)`, `Period.of(from, to)` or `SensorRange.of(lowest, highest)`, which
+  return none.
 - **Both ends of a sensor's range are believed,** and the base needn't lie in it. A wrong reading
   inside the range still counts.
 - **Give the base at setup if you know it.** A span that's wholly inside a period then counts
@@ -87,6 +89,33 @@ demo/main.stet is a longer example, of a wall that cures for two weeks.
 - **A merger can lower the lower bound,** so `has_reached` can say yes today and no next week. The
   yes was right, so keep it, as the demo does. That never happens for `all_time` above the log's
   base.
+
+## Changing the pace
+When the logger speeds up or slows down, tell the log. You can do that as often as you like, and it
+changes nothing about the readings that have been taken.
+
+```stet
+import site/curelog { CuringLog, all_time }
+
+fn main() {
+  var log = CuringLog(capacity: 8, interval: 600, base: 10)
+  for at in [600, 1200, 1800] { log.record(at, 30) }
+
+  // From here on, the logger reads once an hour.
+  log.set_interval(3600)
+  for at in [5400, 9000] { log.record(at, 20) }
+
+  bounds = log.degree_hours(all_time, base: 10)
+  Console.print("{bounds.lower} to {bounds.upper}")  // 30.00 to 30.00
+}
+```
+
+- **Make the change just after a reading,** since the wait that's under way is judged by the new
+  interval. A longer one can credit an outage as if it had been read, and a shorter one can leave
+  most of an ordinary wait as a gap.
+- **Make it before that reading's save.** A change has no time of its own, so two saves with no
+  reading between them tie, and `restore_latest` takes the first place even if it has the old
+  interval. After a restart, read at the pace of `log.interval`, or set it again.
 
 ## Saving and restoring
 Your program stores the bytes. Power can fail during a save, so keep two places, and save to them by
@@ -142,9 +171,9 @@ is in hundredths of a degree. The checks are the CRC-32 of zlib and PNG, from 0 
 
 | Offset | Word |
 |-:|-|
-| 0 | The seven ASCII letters `CURELOG`, and then one byte for the version, which is 1 |
+| 0 | The seven ASCII letters `CURELOG`, and then one byte for the version, which is 1 or 2 |
 | 8 | The capacity |
-| 16 | The interval |
+| 16 | The interval that was in force |
 | 24, 32 | The lowest and the highest of the sensor's range, which are -100000 and 100000 if it was left out |
 | 40, 48 | 1 and the base, or 0 and 0 if there's none |
 | 56 | The number of spans |
@@ -152,12 +181,18 @@ is in hundredths of a degree. The checks are the CRC-32 of zlib and PNG, from 0 
 | 72 | The check of the 72 bytes before it |
 | 80 + 64 × i | Span i, counting from 0 for the oldest: `start`, `end`, `readings`, `recorded`, `low`, `high`, `sum` and `earned` |
 
-After the last span there are zeros, up to the save's end at 80 + 64 × the capacity. Even if both
-checks are right, a save is damaged when:
-- It departs from this layout, or has a number that's beyond its type's range.
+After the last span there are zeros, up to the save's end at 80 + 64 × the capacity.
+
+The version is 2 if some span has more recorded time than an interval for each reading, and is
+otherwise 1. So only a log whose interval has been shortened is ever saved as version 2. A program
+from before `set_interval` takes that for damaged, and all of its own saves still restore.
+
+Even if both checks are right, a save is damaged when:
+- It departs from this layout, has the wrong version for its spans, or has a number that's beyond its
+  type's range.
 - Its spans overlap, are out of order, outnumber the capacity or leave the sensor's range.
-- A span has more recorded time than its length, or than an interval for each reading. It needs at
-  least one reading and a second for each, and a lone reading has no gap and one temperature.
+- A span has more recorded time than its length. It needs at least one reading and a second for each,
+  and a lone reading has no gap and one temperature.
 - A span has a sum or earnings that its low and high rule out, given that each was read for at least
   a second.
 
@@ -174,10 +209,10 @@ years of readings at one a minute (`stet build bench/main.stet`), one core took:
 With 1,024 spans, a save took about 10 µs, and restoring from two places about 0.1 ms.
 
 ## What's proved
-These hold for every capacity and every sequence of readings, with or without either setting. The
-*true* degree-hours are what you'd get by keeping every reading that was taken, and holding each
-one's temperature for the time that it stands for. They all hold for a restored log too, counting the
-readings from before its save, so long as its bytes are ones that a log saved.
+These hold for every capacity and every sequence of readings and changes of interval, with or without
+either setting. The *true* degree-hours are what you'd get by keeping every reading that was taken,
+and holding each one's temperature for the time that it stands for. They all hold for a restored log
+too, counting the readings from before its save, so long as its bytes are ones that a log saved.
 
 **The spans**
 - They never overlap, and `spans()` gives each of them once, oldest first.
@@ -189,7 +224,10 @@ readings from before its save, so long as its bytes are ones that a log saved.
   Then nothing changes. If it isn't later, the failure is an `OutOfOrder` with both times, and
   otherwise it's an `OutOfRange` with the reading's time and temperature.
 - No reading in the log, and no span's low or high, is outside the sensor's range.
-- No reading stands for more than an interval, or for a second that another one does.
+- No reading stands for more than the interval that was in force when it was recorded, or for a
+  second that another one does.
+- `set_interval` sets the interval and nothing else. It changes no span, and no answer about the
+  readings that have been taken.
 
 **The answers**
 - The true degree-hours, for any period and any base, lie within the bounds.
@@ -213,9 +251,11 @@ readings from before its save, so long as its bytes are ones that a log saved.
 **Saves**
 - Saving fails exactly when the buffer is too small, and then gives the size needed and changes
   nothing. Otherwise it writes the layout above, and leaves the spare bytes alone.
-- Every save restores, whatever bytes come after it, to a log with the same settings and spans. That
-  log gives the same answers, and takes, refuses and merges every later reading in the same way.
-- The same settings and readings give the same bytes, whether or not the log was ever restored.
+- Every save restores, whatever bytes come after it, to a log with the same settings, interval and
+  spans. That log gives the same answers, and takes, refuses and merges every later reading in the
+  same way.
+- The same settings, readings and changes of interval give the same bytes, whether or not the log was
+  ever restored. A log that has had only one interval since it was new is saved as version 1.
 - A save that's cut short (but not to nothing), or has any one byte changed, fails as damaged.
 - Restoring takes only bytes that have the layout, with spans that pass the checks above. It fails
   as blank exactly when there are no bytes, or all are 0, or all are 255.
@@ -224,7 +264,7 @@ readings from before its save, so long as its bytes are ones that a log saved.
 
 **The calls**
 - None of them panics or runs forever, whatever bytes a log is restored from.
-- Recording, querying, saving and going through the spans never allocate.
+- Recording, changing the interval, querying, saving and going through the spans never allocate.
 - Checking a save never allocates, and a restore that fails sets up no log. Given two places, it sets
   up only one.
 
@@ -252,7 +292,8 @@ The doubt is the sum of what each span has forgotten. A span's range is its high
   that the code follows them, and not that they're the best ones.
 - **A number beyond its type's range, or a backward period or sensor's range, panics** in your code,
   before the call begins. That includes a reading beyond ±1000, whatever the sensor's range. So
-  check what comes from outside with `Time.of`, `Temperature.of`, `Period.of` and `SensorRange.of`.
+  check what comes from outside with `Time.of`, `Interval.of`, `Temperature.of`, `Period.of` and
+  `SensorRange.of`.
 - **One time that's far in the future stops the log.** It's taken as the end of a long outage, and
   then every reading with the right time is refused. If your clock can leap, check it first.
 - **Other damage to a save can slip through,** such as a write that stopped part-way over an older
@@ -274,6 +315,6 @@ The doubt is the sum of what each span has forgotten. A span's range is its high
 The proofs' own definitions could be wrong, so the tests also compare the package with a plain
 version that keeps every reading (tests/model.tests), with up to 152 spans. test/long_run.stet runs
 ten years of readings through up to 65,536 spans, and then checks 300 mergers against a full search.
-It runs the ten years again with both settings and a faulty sensor. Both also run logs that are
-saved and restored along the way, and tests/saving.tests has one save's bytes as Python made them
-from the layout.
+It runs the ten years again with both settings and a faulty sensor. Both also run logs whose
+interval changes, and logs that are saved and restored along the way. tests/saving.tests has a save
+of each version, as Python made it from the layout.
