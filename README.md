@@ -211,15 +211,19 @@ With 1,024 spans, a save took about 10 µs, and restoring from two places about 
 ## What's proved
 These hold for every capacity and every sequence of readings and changes of interval, with or without
 either setting. The *true* degree-hours are what you'd get by keeping every reading that was taken,
-and holding each one's temperature for the time that it stands for. They all hold for a restored log
-too, counting the readings from before its save, so long as its bytes are ones that a log saved.
+and holding each one's temperature for the time that it stands for. *The log's base* is the one given
+at setup, and a span's *earnings* are its true degree-hours above that base.
+
+The rules also hold for a log that's restored from a real save, counting the readings from before
+that save.
 
 **The spans**
 - They never overlap, and `spans()` gives each of them once, oldest first.
 - Every reading that's taken is in exactly one span. Each span's start, end, count, recorded time,
   sum, earnings, low and high are exactly those of its own run of readings.
 - Nothing merges while there's room. After that, each reading merges one neighboring pair, which is
-  the one that loses the least, or the oldest of those that tie. The other spans stay as they were.
+  the one that loses the least (NOTES.md), or the oldest of those that tie. The other spans stay as
+  they were.
 - A reading is refused exactly when it isn't later than the last, or is outside the sensor's range.
   Then nothing changes. If it isn't later, the failure is an `OutOfOrder` with both times, and
   otherwise it's an `OutOfRange` with the reading's time and temperature.
@@ -231,15 +235,17 @@ too, counting the readings from before its save, so long as its bytes are ones t
 
 **The answers**
 - The true degree-hours, for any period and any base, lie within the bounds.
-- A period that no reading stands for has a lower bound of zero.
-- The bounds are at most 0.01 apart until the first merger. They're always that close for a period
-  that has the whole time of every reading, above the log's base or a base that none is below.
-- Otherwise each bound misses the truth by less than 0.01 plus the spans' *doubt* (see below).
-- Above the log's base, a span that the period touches adds at most its earnings to the upper bound.
-  To the lower bound it adds at least its earnings, less its high's height above the base times its
-  time outside the period. The totals are rounded outward, once.
-- No bound is looser than the same spans give without their earnings, and above any other base the
-  bounds are just those.
+- A period that no reading stands for has a lower bound of zero. After a merger, its upper bound may
+  be more.
+- The bounds are at most 0.01 apart until the first merger. They stay that close for `all_time`, or
+  any period that has the whole time of every reading, if you ask about the log's base or one that no
+  reading is below.
+- Otherwise each bound misses the truth by less than 0.01 plus the *doubt*, which is what the spans
+  have forgotten (see the table below).
+- Above the log's base, a span that's wholly inside the period counts exactly its earnings. One that
+  the period cuts counts at most those. It counts at least what would be left of them if all of its
+  time outside the period had been at its high. The totals are rounded outward, once.
+- Keeping the spans' earnings never loosens a bound, and changes no answer about another base.
 - A target is reported as reached exactly when the lower bound reaches it. That's never before the
   true degree-hours have reached it, and always once they've passed it by the doubt.
 - For `all_time`, above the log's base, a target is reached exactly when the true degree-hours reach
@@ -259,8 +265,9 @@ too, counting the readings from before its save, so long as its bytes are ones t
 - A save that's cut short (but not to nothing), or has any one byte changed, fails as damaged.
 - Restoring takes only bytes that have the layout, with spans that pass the checks above. It fails
   as blank exactly when there are no bytes, or all are 0, or all are 255.
-- Given two places, it succeeds if either is sound, never passes over a later save or the first on a
-  tie, and names the place that it took. It fails as blank exactly when both are blank.
+- Given two places, it succeeds if either is sound, and names the place that it took. Of two sound
+  saves it takes the one with the later last reading. On a tie it takes the first place, even if the
+  second was saved later. It fails as blank exactly when both are blank.
 
 **The calls**
 - None of them panics or runs forever, whatever bytes a log is restored from.
@@ -268,7 +275,7 @@ too, counting the readings from before its save, so long as its bytes are ones t
 - Checking a save never allocates, and a restore that fails sets up no log. Given two places, it sets
   up only one.
 
-The doubt is the sum of what each span has forgotten. A span's range is its high less its low.
+**The doubt** is added up over the spans. Here a span's range is its high less its low.
 
 | The span | Its doubt |
 |-|-|
@@ -283,6 +290,10 @@ The doubt is the sum of what each span has forgotten. A span's range is its high
   degree-hours above 10, where the concrete had 200. A shorter interval shrinks that. A faulty
   sensor's reading counts like any other if it's inside the range, or if the log was given none.
 - **It may also have had more than the upper bound,** which allows nothing for the time in a gap.
+- **A period from the pour may not be exact, even above the log's base.** The first reading stands for
+  a whole interval, so if it's taken sooner than that after the pour, the period cuts the first span.
+  Its bounds can then widen, and a target can be taken back. `all_time` stays exact, but counts that
+  time before the pour. To avoid both, take the first reading a whole interval after the pour.
 - **The doubt can be large.** Nothing promises that it's small for a given capacity. Once each span
   holds whole days, a base inside the daily swing that wasn't given at setup can get a lower bound
   that stops rising, or is zero, so a target may never be reported. In test/long_run.stet, 64 spans
