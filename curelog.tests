@@ -363,3 +363,32 @@ test "a change outlasts a refused reading, and the longest interval counts no se
   log.record(all_time.to, 20)
   expect log.spans().map(each => (each.start, each.end)) == [(0, 600), (600, all_time.to)]
 }
+
+// An hourly log with a base of 10, for concrete that was poured at this time. Setup has no way to
+// be told it.
+fn poured_at(_pour: Time, capacity: Capacity = 48) -> CuringLog {
+  CuringLog(capacity, 3600, base: 10)
+}
+
+test "the first reading stands for no time before the pour" {
+  var log = poured_at(0)
+  log.record(60, 30)
+  expect log.degree_hours(all_time, 10) == Bounds { lower: 0.33, upper: 0.34 }
+  expect not log.has_reached(all_time, 10, 20)
+  log.record(3660, 30)
+  expect log.degree_hours(all_time, 10) == Bounds { lower: 20.33, upper: 20.34 }
+}
+
+test "with no pour, it stands for a whole interval" {
+  expect warm_at(3600, [60], capacity: 48).degree_hours(all_time, 10) == exactly(20)
+  expect warm_at(3600, [60, 3660], capacity: 48).degree_hours(all_time, 10) == exactly(40)
+}
+
+test "a merger takes nothing back from the period that begins at the pour" {
+  var log = poured_at(0, capacity: 2)
+  log.record(60, 10)
+  log.record(3660, 30)
+  expect log.has_reached(Period { from: 0, to: 3660 }, 10, 20)
+  log.record(7260, -20)
+  expect log.degree_hours(Period { from: 0, to: 7260 }, 10) == exactly(20)
+}
