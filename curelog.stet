@@ -73,6 +73,14 @@ internal spec fn CuringLog.is_log_of(self, readings: [Reading]) -> Bool {
     and are_believable(readings, @range)
 }
 
+// The log credits no time before this, and never will.
+internal spec fn CuringLog.start(self) -> Time { @timeline.spans.first()?.start else @latest }
+
+// The period begins no later than the log does, and goes on at least to its last reading.
+internal spec fn CuringLog.is_within(self, period: Period) -> Bool {
+  period.from <= @start() and @latest <= period.to
+}
+
 // No second is counted twice, and no reading is one that the sensor can't have read.
 spec fn are_believable(readings: [Reading], range: SensorRange) -> Bool {
   (every i in 1..readings.size { readings[i - 1].end <= readings[i].start })
@@ -133,10 +141,12 @@ pub fn CuringLog.new(
   interval: Interval,
   range: SensorRange = any_temperature,
   base: Temperature? = none,
+  pour: Time? = none,
 ) -> CuringLog {
   claim result.is_log_of([]) and result.interval == interval
   claim result.range == range and result.base == base
   claim result.timeline.capacity() == capacity
+  claim result.start() == (pour else -time_limit)
   claim terminates
 
   CuringLog { interval, range, base, latest: -time_limit, timeline: Timeline.new(capacity) }
@@ -181,6 +191,9 @@ pub fn CuringLog.record(edit self, at: Time, temperature: Temperature)
 
   // However long the wait, the log gains no more time than the interval that's in force.
   claim total_recorded(@timeline.spans) <= total_recorded(old @timeline.spans) + old @interval
+
+  // No reading or merger reaches back before the pour.
+  claim @start() >= (old self).start()
 
   // No reading makes a span slower than the interval, so none turns a save into a version 2.
   claim if all_keep_pace(old @timeline.spans, @interval) {

@@ -364,10 +364,9 @@ test "a change outlasts a refused reading, and the longest interval counts no se
   expect log.spans().map(each => (each.start, each.end)) == [(0, 600), (600, all_time.to)]
 }
 
-// An hourly log with a base of 10, for concrete that was poured at this time. Setup has no way to
-// be told it.
-fn poured_at(_pour: Time, capacity: Capacity = 48) -> CuringLog {
-  CuringLog(capacity, 3600, base: 10)
+// An hourly log with a base of 10, for concrete that was poured at this time.
+fn poured_at(pour: Time, capacity: Capacity = 48) -> CuringLog {
+  CuringLog(capacity, 3600, base: 10, pour: pour)
 }
 
 test "the first reading stands for no time before the pour" {

@@ -34,6 +34,50 @@ pub fn is_still_reached(
   log.has_reached(all_time, base, target)
 }
 
+// A log starts at its pour, and no call makes it start earlier. So no time before the pour is in a
+// span, or adds to either bound.
+pub proof fn nothing_counts_before_pour(
+  log: CuringLog,
+  pour: Time,
+  period: Period,
+  base: Temperature,
+) {
+  require pour <= log.start()
+  claim every span in log.spans().remaining() { pour <= span.start }
+  claim if period.to <= pour { log.degree_hours(period, base).upper == 0 }
+  claim if period.from <= pour <= period.to {
+    log.degree_hours(period, base) == log.degree_hours(Period { from: pour, to: period.to }, base)
+  }
+}
+
+// The period from the pour to the last reading gets the same answers as all time.
+pub proof fn from_pour_is_all_time(
+  log: CuringLog,
+  so_far: Period,
+  base: Temperature,
+  target: DegreeHours,
+) {
+  require log.is_within(so_far)
+  claim log.degree_hours(so_far, base) == log.degree_hours(all_time, base)
+  claim log.has_reached(so_far, base, target) == log.has_reached(all_time, base, target)
+}
+
+// So above the log's base, no reading takes back a target that's been reached since the pour.
+pub fn is_still_reached_from_pour(
+  edit log: CuringLog,
+  so_far: Period,
+  base: Temperature,
+  target: DegreeHours,
+  at: Time,
+  temperature: Temperature,
+) -> Bool {
+  proved require log.is_within(so_far)
+  claim if (old log).base == base and (old log).has_reached(so_far, base, target) { result }
+
+  log.record(at, temperature) catch _ { return log.has_reached(so_far, base, target) }
+  log.has_reached(Period { from: so_far.from, to: at }, base, target)
+}
+
 // A change of interval changes no span, and no answer about the readings that have been taken.
 pub fn change_and_ask(
   edit log: CuringLog,
@@ -43,6 +87,7 @@ pub fn change_and_ask(
   target: DegreeHours,
 ) {
   claim log.spans().remaining() == (old log).spans().remaining()
+  claim log.start() == (old log).start()
   claim log.degree_hours(period, base) == (old log).degree_hours(period, base)
   claim log.has_reached(period, base, target) == (old log).has_reached(period, base, target)
   claim log.envelope(period) == (old log).envelope(period)
@@ -54,7 +99,7 @@ pub fn change_and_ask(
 // claimed of a log and its readings holds of it too.
 pub fn save_and_restore(log: CuringLog, edit buffer: [u8]) -> CuringLog {
   require buffer.size >= save_size(log.capacity())
-  claim succeeds and result.is_like(log)
+  claim succeeds and result.is_like(log) and result.start() == log.start()
   claim succeeds
     and every readings: [Reading] { result.is_log_of(readings) == log.is_log_of(readings) }
 

@@ -10,10 +10,11 @@ import random
 data Sample { start: Int, end: Int, temperature: Int }
 
 // Each group is the readings of one span.
-type PlainLog { capacity: Int, interval: Int, groups: List<List<Sample>> = [] }
+type PlainLog { capacity: Int, interval: Int, pour: Int? = none, groups: List<List<Sample>> = [] }
 
 fn PlainLog.record(edit self, at: Int, temperature: Int) {
   var start = max(at - @interval, -(1 << 40))  // Nothing is earlier than the start of time.
+  if @pour is some(pour) { start = max(start, pour) }
   if @groups.last() is some(group) { start = max(start, group[group.size - 1].end) }
   @groups.push([Sample { start, end: at, temperature }])
   if @groups.size <= @capacity { return }
@@ -239,6 +240,45 @@ test "so is one whose interval changes, at any time and to any length" (
     expect log.interval == plain.interval
     expect summaries(log) == plain.groups.map(group => summary(group))
     expect saved(log) == saved(never_restored)
+  }
+}
+
+test "so is one that's given the pour, and the period from the pour is exact" (
+  capacity: FewSpans,
+  interval: Interval,
+  base: Temperature,
+  pour: Time,
+  steps: List<Step>,
+) {
+  var log = CuringLog(capacity, interval, base: base, pour: pour), latest = pour
+  var never_restored = CuringLog(capacity, interval, base: base, pour: pour)
+  var plain = PlainLog { capacity, interval, pour }
+  for step in steps {
+    match step {
+      :read(wait, temperature) => {
+        latest = Time.of(latest + wait) else continue
+        log.record(latest, temperature)
+        never_restored.record(latest, temperature)
+        plain.record(latest, temperature.units)
+      }
+      :change(next) => {
+        log.set_interval(next)
+        never_restored.set_interval(next)
+        plain.interval = next
+      }
+      :restart => log = restored(log)
+    }
+
+    expect log.record(latest, 20) fails OutOfOrder { .. }
+    expect summaries(log) == plain.groups.map(group => summary(group))
+    expect saved(log) == saved(never_restored)
+
+    so_far = Period { from: pour, to: latest }
+    truth = warmth(plain.during(so_far), base.units)
+    for period in [so_far, all_time] {
+      bounds = log.degree_hours(period, base)
+      expect bounds.lower.units == truth / 3600 and bounds.upper.units == (truth + 3599) / 3600
+    }
   }
 }
 
