@@ -4,10 +4,10 @@
 None.
 
 ## Rules that must always hold
-These hold with or without a base or a sensor's range at setup, and however the interval changes.
-They hold for a restored log too, counting the readings from before its save. Those taken after the
-save are lost, like any in an outage, so a restored log that's short of a target that was reported
-since hasn't taken it back.
+These hold with or without a base, a sensor's range or a pour at setup, and however the interval
+changes. They hold for a restored log too, counting the readings from before its save. Those taken
+after the save are lost, like any in an outage, so a restored log that's short of a target that was
+reported since hasn't taken it back.
 
 1. The true degree-hours, for any period and any base, lie within the bounds that I'm given.
 2. I'm told that a target is reached only when the lower bound reaches it.
@@ -34,10 +34,12 @@ since hasn't taken it back.
     or not the log was restored along the way.
 16. Changing the interval changes no span, and no answer about the readings already taken.
 17. No reading stands for more than the interval that was in force when it was recorded.
+18. A log that's given the pour never credits time before it. Above its base, the period from the pour
+    to its latest reading is as exact as all time, and never takes a target back.
 
 ## Other rules
 - A reading stands for the time since the last one that was taken, up to the interval that's in force
-  when it's recorded. The first stands for the whole of that interval.
+  when it's recorded. With no pour, the first stands for the whole of that interval.
 - An interval that's replaced before any reading is taken leaves no trace, even in a save.
 - Time below the base earns nothing and takes nothing away.
 - A time far in the future is taken as the end of an outage, since the log can't tell the two apart.
@@ -46,7 +48,10 @@ since hasn't taken it back.
   A base at setup doesn't change which pair merges.
 - The incoming reading and the newest span count as a neighboring pair.
 - Of pairs that lose equally, the oldest merges.
-- A new log counts its last reading as taken at -2^40, so a reading at that very second is refused.
+- A new log with no pour counts its last reading as taken at -2^40, so a reading at that very second
+  is refused. A pour at -2^40 is the same as none, even in a save.
+- A reading at or before the pour fails with an `OutOfOrder` whose `latest` is the pour, if no reading
+  has been taken yet.
 - A period that lies in a gap inside a merged span gets that span's envelope, and may get an upper
   bound above zero, since the span has forgotten where its gaps were.
 - A target of zero or less is always reached, even with no readings.

@@ -29,8 +29,9 @@ fn main() {
 }
 ```
 
-Setup has two optional settings, and either can be given without the other. `range` is the
-temperatures to believe, and `base` is one base to count exactly, however often the spans merge.
+Setup has three optional settings, and each can be given without the others. `range` is the
+temperatures to believe, `base` is one base to count exactly, however often the spans merge, and
+`pour` is when the concrete was poured. No time before then is credited.
 
 ```stet
 import site/curelog { CuringLog, OutOfRange, SensorRange, all_time }
@@ -39,7 +40,7 @@ const hour = 3600
 
 fn main() {
   range = SensorRange { lowest: -40, highest: 90 }
-  var log = CuringLog(capacity: 1, interval: hour, range, base: 10)
+  var log = CuringLog(capacity: 1, interval: hour, range, base: 10, pour: 0)
   log.record(1 * hour, 30)
   log.record(2 * hour, -10)
   log.record(3 * hour, 999.9) catch OutOfRange(problem) { Log.line("{problem}") }
@@ -54,10 +55,10 @@ demo/main.stet is a longer example, of a wall that cures for two weeks.
 
 | Call | What it does |
 |-|-|
-| `CuringLog(capacity, interval, range, base)` | Allocates room for `capacity` spans, at 100 bytes each. `interval` is the logger's, in seconds. `range` and `base` may be left out. |
+| `CuringLog(capacity, interval, range, base, pour)` | Allocates room for `capacity` spans, at 100 bytes each. `interval` is the logger's, in seconds. `range`, `base` and `pour` may be left out. |
 | `capacity()` | Returns the capacity. `interval`, `range` and `base` are fields. |
 | `set_interval(interval)` | Changes the interval for the readings that are recorded from now on. It takes any that setup would, from 1 to 2^41, and can't fail. |
-| `record(at, temperature)` | Adds a reading. It fails with `OutOfOrder` unless `at` is later than the last one, and otherwise with `OutOfRange` if the temperature is outside the sensor's range. A refused reading changes nothing. |
+| `record(at, temperature)` | Adds a reading. It fails with `OutOfOrder` unless `at` is later than the last one and the pour, and otherwise with `OutOfRange` if the temperature is outside the sensor's range. A refused reading changes nothing. |
 | `degree_hours(period, base)` | Returns a `lower` and an `upper` bound on the degree-hours above `base`. Time below the base counts as nothing. |
 | `has_reached(period, base, target)` | Says whether that lower bound is at least `target`. |
 | `envelope(period)` | Returns a `low` and a `high` for the period's readings, or none if it touches no span. |
@@ -65,11 +66,13 @@ demo/main.stet is a longer example, of a wall that cures for two weeks.
 | `save_size(capacity)` | Returns the bytes that a save takes, which is 80, plus 64 for each span of the capacity. |
 | `save(edit buffer)` | Writes the log at the start of `buffer`, and leaves any spare bytes alone. It fails with `BufferTooSmall { needed }`, and then changes nothing. |
 | `CuringLog.restore(bytes)` | Sets up the log that was saved at the start of `bytes`, with the settings and the interval that it had then. It fails with a `RestoreError`, which is `:blank` for no bytes, all 0 or all 255, and `:damaged` for anything else that isn't a sound save. |
-| `CuringLog.restore_latest(first, second)` | Restores the sound save whose last reading is later, or the first on a tie, and returns the log and its `Place`. If neither is sound, it fails as `:blank` when both are blank, and otherwise as `:damaged`. |
+| `CuringLog.restore_latest(first, second)` | Restores the sound save whose last reading is later, or the first on a tie, and returns the log and its `Place`. A save with no readings counts its pour as its last. If neither is sound, it fails as `:blank` when both are blank, and otherwise as `:damaged`. |
 
 - **A reading stands for the time since the one before it, up to one interval.** The rest of a longer
-  wait is a gap. The first reading stands for the interval before it, so begin your periods at the
-  pour. `all_time` is the period that has everything.
+  wait is a gap. `all_time` is the period that has everything.
+- **Give the pour at setup if you know it.** The log then behaves as though its last reading had been
+  taken at the pour, so the first real one stands only for time since then. Without it, the first
+  reading stands for the whole interval before it.
 - **A period's readings are those that stand for some of its time.** With a reading on each hour,
   the period from 1:00 to 2:00 has the one taken at 2:00, and not the one taken at 1:00.
 - **Times** are whole seconds from any origin, within ±2^40, such as `Clock.now().seconds()`.
@@ -87,8 +90,8 @@ demo/main.stet is a longer example, of a wall that cures for two weeks.
   base other than the log's is between a span's low and high. The demo's 1,944 readings in 48 spans,
   with no base at setup, give 2279 to 2333.
 - **A merger can lower the lower bound,** so `has_reached` can say yes today and no next week. The
-  yes was right, so keep it, as the demo does. That never happens for `all_time` above the log's
-  base.
+  yes was right, so keep it, as the demo does. Above the log's base, that never happens for
+  `all_time`, or for the period from the pour that it was given to its latest reading.
 
 ## Changing the pace
 When the logger speeds up or slows down, tell the log. You can do that as often as you like, and it
@@ -171,21 +174,24 @@ is in hundredths of a degree. The checks are the CRC-32 of zlib and PNG, from 0 
 
 | Offset | Word |
 |-:|-|
-| 0 | The seven ASCII letters `CURELOG`, and then one byte for the version, which is 1 or 2 |
+| 0 | The seven ASCII letters `CURELOG`, and then one byte for the version, which is 1, 2 or 3 |
 | 8 | The capacity |
 | 16 | The interval that was in force |
 | 24, 32 | The lowest and the highest of the sensor's range, which are -100000 and 100000 if it was left out |
 | 40, 48 | 1 and the base, or 0 and 0 if there's none |
-| 56 | The number of spans |
+| 56 | The number of spans, or in version 3 the pour |
 | 64 | The check of the bytes from 80 to the save's end |
 | 72 | The check of the 72 bytes before it |
 | 80 + 64 × i | Span i, counting from 0 for the oldest: `start`, `end`, `readings`, `recorded`, `low`, `high`, `sum` and `earned` |
 
 After the last span there are zeros, up to the save's end at 80 + 64 × the capacity.
 
-The version is 2 if some span has more recorded time than an interval for each reading, and is
-otherwise 1. So only a log whose interval has been shortened is ever saved as version 2. A program
-from before `set_interval` takes that for damaged, and all of its own saves still restore.
+The version is 3 if the log has a pour after -2^40 and no readings, and so no spans. The pour isn't
+kept after the first reading, since it has no bearing on later ones. The version is 2 if some span has
+more recorded time than an interval for each reading, so only a log whose interval has been shortened
+is ever saved that way. Otherwise it's 1. A program from before `pour` takes version 3 for damaged,
+and one from before `set_interval` does so with version 2 as well. All of their own saves still
+restore.
 
 Even if both checks are right, a save is damaged when:
 - It departs from this layout, has the wrong version for its spans, or has a number that's beyond its
@@ -210,7 +216,7 @@ With 1,024 spans, a save took about 10 µs, and restoring from two places about 
 
 ## What's proved
 These hold for every capacity and every sequence of readings and changes of interval, with or without
-either setting. The *true* degree-hours are what you'd get by keeping every reading that was taken,
+each setting. The *true* degree-hours are what you'd get by keeping every reading that was taken,
 and holding each one's temperature for the time that it stands for. *The log's base* is the one given
 at setup, and a span's *earnings* are its true degree-hours above that base.
 
@@ -224,9 +230,10 @@ that save.
 - Nothing merges while there's room. After that, each reading merges one neighboring pair, which is
   the one that loses the least (NOTES.md), or the oldest of those that tie. The other spans stay as
   they were.
-- A reading is refused exactly when it isn't later than the last, or is outside the sensor's range.
-  Then nothing changes. If it isn't later, the failure is an `OutOfOrder` with both times, and
-  otherwise it's an `OutOfRange` with the reading's time and temperature.
+- A reading is refused exactly when it isn't later than the last (or the pour, if there's been none),
+  or is outside the sensor's range. Then nothing changes. If it isn't later, the failure is an
+  `OutOfOrder` with both times, and otherwise it's an `OutOfRange` with the reading's time and
+  temperature.
 - No reading in the log, and no span's low or high, is outside the sensor's range.
 - No reading stands for more than the interval that was in force when it was recorded, or for a
   second that another one does.
@@ -250,6 +257,9 @@ that save.
   true degree-hours have reached it, and always once they've passed it by the doubt.
 - For `all_time`, above the log's base, a target is reached exactly when the true degree-hours reach
   it, and no later reading takes it back.
+- If the log was given the pour, no span starts before it, and no time before it adds to either bound.
+  The period from the pour to the latest reading gets the same bounds and targets as `all_time`, so
+  above the log's base it's as exact, and no later reading takes a target back.
 - The envelope is exactly the lowest low and the highest high of the spans that the period touches,
   so none of the period's readings is outside it. Both were really read, and until the first merger
   they're among the period's own readings.
@@ -261,7 +271,7 @@ that save.
   spans. That log gives the same answers, and takes, refuses and merges every later reading in the
   same way.
 - The same settings, readings and changes of interval give the same bytes, whether or not the log was
-  ever restored. A log that has had only one interval since it was new is saved as version 1.
+  ever restored. A log that has had only one interval since it was new is never saved as version 2.
 - A save that's cut short (but not to nothing), or has any one byte changed, fails as damaged.
 - Restoring takes only bytes that have the layout, with spans that pass the checks above. It fails
   as blank exactly when there are no bytes, or all are 0, or all are 255.
@@ -290,10 +300,9 @@ that save.
   degree-hours above 10, where the concrete had 200. A shorter interval shrinks that. A faulty
   sensor's reading counts like any other if it's inside the range, or if the log was given none.
 - **It may also have had more than the upper bound,** which allows nothing for the time in a gap.
-- **A period from the pour may not be exact, even above the log's base.** The first reading stands for
-  a whole interval, so if it's taken sooner than that after the pour, the period cuts the first span.
-  Its bounds can then widen, and a target can be taken back. `all_time` stays exact, but counts that
-  time before the pour. To avoid both, take the first reading a whole interval after the pour.
+- **A log that isn't given the pour can count time before it.** Its first reading stands for a whole
+  interval, even if it's taken sooner than that after the pour. `all_time` counts all of that. A period
+  from the pour cuts the first span, so its bounds can widen, and a target can be taken back.
 - **The doubt can be large.** Nothing promises that it's small for a given capacity. Once each span
   holds whole days, a base inside the daily swing that wasn't given at setup can get a lower bound
   that stops rising, or is zero, so a target may never be reported. In test/long_run.stet, 64 spans
@@ -319,13 +328,13 @@ that save.
 - That a merger's loss keeps useful detail: a daily swing doesn't let one span swallow later days.
 - That two logs with the same readings, of which only one has a base, end up with the same spans
   apart from their earnings. Each is proved to merge by the same rule, which doesn't use the base.
-- That a setting which is left out means no base, or any temperature.
+- That a setting which is left out means no base, no pour, or any temperature.
 - That the logger above loses only the readings whose saves were torn (tests/logger.tests).
 - The failures' messages.
 
 The proofs' own definitions could be wrong, so the tests also compare the package with a plain
 version that keeps every reading (tests/model.tests), with up to 152 spans. test/long_run.stet runs
 ten years of readings through up to 65,536 spans, and then checks 300 mergers against a full search.
-It runs the ten years again with both settings and a faulty sensor. Both also run logs whose
+It runs the ten years again with a range, a base and a faulty sensor. Both also run logs whose
 interval changes, and logs that are saved and restored along the way. tests/saving.tests has a save
 of each version, as Python made it from the layout.

@@ -5,7 +5,7 @@ import ./merging { is_fitted, is_in_order, merges }
 import ./runs { adding_divides, divides, holds, merging_divides, spans_are_drawn_from }
 import ./span {
   Span, bounds_are_within_doubt, earnings_tighten, lone_is_exact, merger_agrees, merger_is_possible,
-  merger_widens,
+  merger_widens, untouched_has_none,
 }
 import ./units { Interval, Period, Reading, SensorRange, Temperature, time_limit }
 
@@ -268,6 +268,41 @@ internal proof fn all_earnings_count(spans: [Span], period: Period, base: Temper
   claim total_least(spans, period, base, base) == spans.sum(span => span.earned)
 
   if spans.last() is some(last) { all_earnings_count(spans[..spans.size - 1], period, base) }
+}
+
+// The totals depend on a period only by the time that it shares with each span.
+internal proof fn only_shared_time_counts(
+  spans: [Span],
+  a: Period,
+  b: Period,
+  base: Temperature,
+  log_base: Temperature?,
+) {
+  require every span in spans {
+    a.overlap(span.start, span.end) == b.overlap(span.start, span.end)
+  }
+
+  claim total_least(spans, a, base, log_base) == total_least(spans, b, base, log_base)
+  claim total_most(spans, a, base, log_base) == total_most(spans, b, base, log_base)
+
+  if spans.size > 0 {
+    only_shared_time_counts(spans[..spans.size - 1], a, b, base, log_base)
+  }
+}
+
+internal proof fn untouched_add_nothing(
+  spans: [Span],
+  period: Period,
+  base: Temperature,
+  log_base: Temperature?,
+) {
+  require every span in spans { period.to <= span.start and span.agrees_with(log_base) }
+  claim total_most(spans, period, base, log_base) == 0
+
+  if spans.last() is some(last) {
+    untouched_has_none(last, period, base, log_base)
+    untouched_add_nothing(spans[..spans.size - 1], period, base, log_base)
+  }
 }
 
 // Every reading is wholly in the period, and none is below the base unless it's the log's own.

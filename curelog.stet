@@ -11,7 +11,7 @@ import ./account {
 }
 import ./merging { is_fitted, is_in_order }
 import ./runs { divides }
-import ./saves { Settings, SoundSave }
+import ./saves { Pour, Settings, SoundSave }
 import ./span
 import ./timeline { Timeline }
 import ./units { Reading, time_limit }
@@ -57,10 +57,10 @@ pub type CuringLog {
   pub readonly interval: Interval,
   pub readonly range: SensorRange,
   pub readonly base: Temperature?,  // Each span keeps exactly what it earned above this.
-  latest: Time,  // When the last reading was taken, or the start of time if there's been none.
+  latest: Time,  // When the last reading was taken. Until then, the pour or the start of time.
   timeline: Timeline,
 }
-  claim @latest == (@timeline.spans.last()?.end else -time_limit)
+  claim if @timeline.spans.last() is some(last) { @latest == last.end }
   claim every each in @timeline.spans { each.is_possible(@range, @base) }
 
 // The log is a true account of these readings. A new log is one of none, and `record` adds each
@@ -69,12 +69,17 @@ pub type CuringLog {
 internal spec fn CuringLog.is_log_of(self, readings: [Reading]) -> Bool {
   accounts_for(@timeline.spans, readings, @base)
     and @timeline.spans.size == min(readings.size, @timeline.capacity())
-    and @latest == (readings.last()?.end else -time_limit)
+    and (if readings.last() is some(last) { @latest == last.end })
     and are_believable(readings, @range)
 }
 
 // The log credits no time before this, and never will.
-internal spec fn CuringLog.start(self) -> Time { @timeline.spans.first()?.start else @latest }
+internal spec fn CuringLog.start(self) -> Time {
+  claim result <= @latest
+  claim every each in @timeline.spans { result <= each.start and each.end <= @latest }
+
+  @timeline.spans.first()?.start else @latest
+}
 
 // The period begins no later than the log does, and goes on at least to its last reading.
 internal spec fn CuringLog.is_within(self, period: Period) -> Bool {
@@ -87,7 +92,8 @@ spec fn are_believable(readings: [Reading], range: SensorRange) -> Bool {
     and (every reading in readings { range.lowest <= reading.temperature <= range.highest })
 }
 
-// A reading wasn't later than the one before it. Taking it would count the same time twice.
+// A reading wasn't later than the one before it, so taking it would count the same time twice. The
+// pour counts as the one before the first.
 pub data OutOfOrder { at: Time, latest: Time }
 
 OutOfOrder is Shown {
@@ -135,7 +141,7 @@ pub fn Place.other(self) -> Place {
 }
 
 // Allocates all the memory that the log will ever use. It will refuse a reading outside `range`,
-// and keep an exact count of the degree-hours above `base`.
+// keep an exact count of the degree-hours above `base`, and credit no time before `pour`.
 pub fn CuringLog.new(
   capacity: Capacity,
   interval: Interval,
@@ -149,7 +155,8 @@ pub fn CuringLog.new(
   claim result.start() == (pour else -time_limit)
   claim terminates
 
-  CuringLog { interval, range, base, latest: -time_limit, timeline: Timeline.new(capacity) }
+  latest = pour else -time_limit
+  CuringLog { interval, range, base, latest, timeline: Timeline.new(capacity) }
 }
 
 // The most spans that the log can hold.
@@ -553,7 +560,8 @@ fn CuringLog.from_save(save: SoundSave) -> CuringLog {
 }
 
 internal fn CuringLog.settings(self) -> Settings {
-  Settings { capacity: @capacity(), interval: @interval, range: @range, base: @base }
+  pour = if @timeline.unordered().is_empty() { Pour.of(@latest) } else { none }
+  Settings { capacity: @capacity(), interval: @interval, range: @range, base: @base, pour }
 }
 
 spec fn is_envelope_of(envelope: Envelope?, spans: [Span], period: Period) -> Bool {

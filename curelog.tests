@@ -391,3 +391,10 @@ test "a merger takes nothing back from the period that begins at the pour" {
   log.record(7260, -20)
   expect log.degree_hours(Period { from: 0, to: 7260 }, 10) == exactly(20)
 }
+
+test "a reading at or before the pour is refused, and a late one stands for only an interval" {
+  var log = poured_at(1000)
+  expect log.record(each(all_time.from, 999, 1000), 30) fails OutOfOrder { latest: 1000, .. }
+  log.record(10_000, 30)
+  expect log.spans().map(each => (each.start, each.end)) == [(6400, 10_000)]
+}

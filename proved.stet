@@ -1,6 +1,7 @@
 // Rules about several calls, each as a function that makes them. This file is only here for its
 // proofs, and the package's users can't import it.
 
+import ./account { only_shared_time_counts, untouched_add_nothing }
 import ./curelog {
   CuringLog, DegreeHours, Interval, OutOfOrder, OutOfRange, Period, RestoreError, Span, Temperature,
   Time, all_time, save_size,
@@ -48,6 +49,12 @@ pub proof fn nothing_counts_before_pour(
   claim if period.from <= pour <= period.to {
     log.degree_hours(period, base) == log.degree_hours(Period { from: pour, to: period.to }, base)
   }
+
+  spans = log.spans().remaining()
+  if period.to <= pour { untouched_add_nothing(spans, period, base, log.base) }
+  if period.from <= pour <= period.to {
+    only_shared_time_counts(spans, period, Period { from: pour, to: period.to }, base, log.base)
+  }
 }
 
 // The period from the pour to the last reading gets the same answers as all time.
@@ -60,6 +67,8 @@ pub proof fn from_pour_is_all_time(
   require log.is_within(so_far)
   claim log.degree_hours(so_far, base) == log.degree_hours(all_time, base)
   claim log.has_reached(so_far, base, target) == log.has_reached(all_time, base, target)
+
+  only_shared_time_counts(log.spans().remaining(), so_far, all_time, base, log.base)
 }
 
 // So above the log's base, no reading takes back a target that's been reached since the pour.
@@ -73,9 +82,13 @@ pub fn is_still_reached_from_pour(
 ) -> Bool {
   proved require log.is_within(so_far)
   claim if (old log).base == base and (old log).has_reached(so_far, base, target) { result }
+  claim never panics
 
+  proof from_pour_is_all_time(log, so_far, base, target)
   log.record(at, temperature) catch _ { return log.has_reached(so_far, base, target) }
-  log.has_reached(Period { from: so_far.from, to: at }, base, target)
+  longer = Period { from: so_far.from, to: at }
+  proof from_pour_is_all_time(log, longer, base, target)
+  log.has_reached(longer, base, target)
 }
 
 // A change of interval changes no span, and no answer about the readings that have been taken.

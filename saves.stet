@@ -13,20 +13,29 @@ import ./units { Capacity, Degrees, Interval, Seconds, SensorRange, Temperature,
 
 part proofs/saves
 
+// A pour at the start of time is the same as none, and is saved as none.
+internal type Pour = Time where it > -time_limit
+
 // What a log was given at setup, but with the interval that's in force.
 internal data Settings {
   capacity: Capacity,
   interval: Interval,
   range: SensorRange,
   base: Temperature?,
+  pour: Pour?,  // It's none once there's been a reading, since it has no bearing on later ones.
 }
 
 // The letters CURELOG and then the version, as a word. Version 1 has no span that's slower than its
 // interval. Version 2 has one, and is otherwise the same. The spans decide which it is, so a log
 // needn't remember its earlier intervals, and has only one save.
-fn mark(has_slower_span: Bool) -> Int {
+fn mark(settings: Settings, has_slower_span: Bool) -> Int {
+  if settings.pour is not none { return pour_mark }
   if has_slower_span { 0x02_47_4f_4c_45_52_55_43 } else { 0x01_47_4f_4c_45_52_55_43 }
 }
+
+// Version 3 is a log that has a pour and no readings. The pour takes the place of its number of
+// spans.
+const pour_mark = 0x03_47_4f_4c_45_52_55_43
 
 const spans_check_at = 64
 const header_check_at = 72
@@ -38,12 +47,13 @@ internal fn size_for(capacity: Capacity) -> Size { header_size + capacity * span
 // The layout, as README.md gives it. The bytes begin with the save of these settings and spans.
 internal spec fn is_save_of(bytes: [u8], settings: Settings, spans: [Span]) -> Bool {
   size = 80 + 64 * settings.capacity
-  version = if all_keep_pace(spans, settings.interval) { 1 } else { 2 }
+  version_by_pace = if all_keep_pace(spans, settings.interval) { 1 } else { 2 }
+  version = if settings.pour is none { version_by_pace } else { 3 }
   size <= bytes.size
     and spans.size <= settings.capacity
     and word(bytes, 0) == 0x47_4f_4c_45_52_55_43 + version * (1 << 56)
     and has_settings(bytes, settings)
-    and word(bytes, 56) == spans.size
+    and spans.size == (if settings.pour is none { word(bytes, 56) } else { 0 })
     and word(bytes, 64) == crc.crc32_of(0, bytes[80..size])
     and word(bytes, 72) == crc.crc32_of(0, bytes[..72])
     and has_spans(bytes, spans)
@@ -60,6 +70,8 @@ spec fn has_settings(bytes: [u8], settings: Settings) -> Bool {
     } else {
       word(bytes, 40) == 0 and word(bytes, 48) == 0
     }
+    and (settings.pour is not none) == (word(bytes, 0) == 0x47_4f_4c_45_52_55_43 + 3 * (1 << 56))
+    and if settings.pour is some(pour) { word(bytes, 56) == pour }
 }
 
 spec fn has_spans(bytes: [u8], spans: [Span]) -> Bool {
@@ -88,6 +100,7 @@ internal spec fn are_possible(spans: [Span], settings: Settings) -> Bool {
 
 internal fn write(edit buffer: [u8], settings: Settings, timeline: Timeline) {
   require buffer.size >= size_for(settings.capacity) and timeline.capacity() == settings.capacity
+  proved require settings.pour is none or timeline.spans.size == 0
   claim is_save_of(buffer, settings, timeline.spans)
   claim is_same_outside(buffer, old buffer, 0, size_for(settings.capacity))
 
@@ -112,7 +125,7 @@ internal fn write(edit buffer: [u8], settings: Settings, timeline: Timeline) {
   buffer[header_size + count * span_size..size].fill(0)
   spans_check = crc.crc32(0, buffer[header_size..size])
   spec body = buffer[header_size..size]
-  store_header(edit buffer, mark(has_slower_span), settings, count, spans_check)
+  store_header(edit buffer, mark(settings, has_slower_span), settings, count, spans_check)
   prove buffer[header_size..size] == body
   proof spans_stay(buffer, with_spans, timeline.spans)
 }
@@ -125,7 +138,9 @@ fn store_header(
   spans_check: u32,
 ) {
   require header_size <= bytes.size
-  claim word(bytes, 0) == first_word and has_settings(bytes, settings) and word(bytes, 56) == count
+  proved require (first_word == pour_mark) == (settings.pour is not none)
+  claim word(bytes, 0) == first_word and has_settings(bytes, settings)
+  claim if settings.pour is none { word(bytes, 56) == count }
   claim word(bytes, 64) == spans_check and word(bytes, 72) == crc.crc32_of(0, bytes[..72])
   claim is_same_outside(bytes, old bytes, 0, header_size)
 
@@ -136,7 +151,7 @@ fn store_header(
   store(edit bytes, 32, settings.range.highest.units)
   store(edit bytes, 40, Int(settings.base is not none))
   store(edit bytes, 48, settings.base?.units else 0)
-  store(edit bytes, 56, count)
+  store(edit bytes, 56, settings.pour else count)
   store(edit bytes, spans_check_at, spans_check)
   store(edit bytes, header_check_at, crc.crc32(0, bytes[..header_check_at]))
 }
@@ -177,11 +192,12 @@ internal type SoundSave {
   bytes: [u8],
   count: Size,
   internal readonly settings: Settings,
-  internal readonly latest: Time,  // The end of its last span, or the start of time if it has none.
+  internal readonly latest: Time,  // The end of its last span, or its pour, or the start of time.
   internal readonly spans: ProofOnly<List<Span>>,
 }
   claim is_save_of(@bytes, @settings, @spans) and are_possible(@spans, @settings)
-  claim @count == @spans.size and @latest == (@spans.last()?.end else -time_limit)
+  claim @count == @spans.size
+    and @latest == (@spans.last()?.end else @settings.pour else -time_limit)
 
 // Checks the save at the start of `bytes`. All of it is checked before anything is allocated.
 internal fn SoundSave.of(bytes: [u8]) -> SoundSave? {
@@ -199,17 +215,17 @@ internal fn SoundSave.of(bytes: [u8]) -> SoundSave? {
   if bytes.size < header_size { return none }
   if load(bytes, header_check_at) != crc.crc32(0, bytes[..header_check_at]) { return none }
   found = try load_settings(bytes)
-  count = load(bytes, 56)
+  count = if found.pour is none { load(bytes, 56) } else { 0 }
   size = size_for(found.capacity)
   if bytes.size < size or not 0 <= count <= found.capacity { return none }
   if load(bytes, spans_check_at) != crc.crc32(0, bytes[header_size..size]) { return none }
   if bytes[header_size + count * span_size..size].any(byte => byte != 0) { return none }
 
-  var latest: Time = -time_limit, has_slower_span = false
+  var latest: Time = found.pour else -time_limit, has_slower_span = false
   spec var seen = List<Span>()
   for i in 0..count {
     invariant seen.size == i and has_spans(bytes, seen) and are_possible(seen, found)
-    invariant latest == (seen.last()?.end else -time_limit)
+    invariant latest == (seen.last()?.end else found.pour else -time_limit)
     invariant has_slower_span == not all_keep_pace(seen, found.interval)
 
     span = try load_span(bytes, header_size + i * span_size)
@@ -219,7 +235,7 @@ internal fn SoundSave.of(bytes: [u8]) -> SoundSave? {
     spec seen = seen + [span]
   }
 
-  if load(bytes, 0) != mark(has_slower_span) { return none }
+  if load(bytes, 0) != mark(found, has_slower_span) { return none }
   SoundSave { bytes, count, settings: found, latest, spans: proof_only(seen) }
 }
 
@@ -256,6 +272,7 @@ fn load_settings(bytes: [u8]) -> Settings? {
     interval: try Interval.of(load(bytes, 16)),
     range: try SensorRange.of(try load_temperature(bytes, 24), try load_temperature(bytes, 32)),
     base,
+    pour: if load(bytes, 0) == pour_mark { try Pour.of(load(bytes, 56)) } else { none },
   }
 }
 

@@ -4,7 +4,7 @@ import codec
 import crc
 import curelog {
   Bounds, BufferTooSmall, Capacity, CuringLog, DegreeHours, OutOfOrder, OutOfRange, Period, Place,
-  RestoreError, SensorRange, Temperature, all_time, save_size,
+  RestoreError, SensorRange, Temperature, Time, all_time, save_size,
 }
 
 const hour = 3600
@@ -44,6 +44,13 @@ const version_2 = "435552454c4f4702 0100000000000000 5802000000000000 60f0ffffff
   + "89b9247b00000000 29eead4400000000 0000000000000000 201c000000000000 "
   + "0200000000000000 201c000000000000 18fcffffffffffff b80b000000000000 "
   + "00dd6d0000000000 00dd6d0000000000"
+
+// The same settings with a pour at -1000, before any reading.
+const version_3 = "435552454c4f4703 0100000000000000 100e000000000000 60f0ffffffffffff "
+  + "2823000000000000 0100000000000000 e803000000000000 18fcffffffffffff "
+  + "36638d7500000000 a114755200000000 0000000000000000 0000000000000000 "
+  + "0000000000000000 0000000000000000 0000000000000000 0000000000000000 "
+  + "0000000000000000 0000000000000000"
 
 test "a save has exactly the bytes of the layout" {
   bytes = saved(with_both_settings())
@@ -147,6 +154,36 @@ test "an interval that no reading was taken at leaves no trace in a save" {
   log = restored(log)
   log.set_interval(hour)
   expect saved(log) == saved(hourly(2, temperatures))
+}
+
+fn poured_at(pour: Time) -> CuringLog { CuringLog(48, hour, base: 10, pour: pour) }
+
+test "a pour survives a save that's made before the first reading" {
+  var log = restored(poured_at(1000)), late = restored(poured_at(1000))
+  expect log.record(each(999, 1000), 30) fails OutOfOrder { latest: 1000, .. }
+  log.record(2800, 30)
+  expect log.degree_hours(all_time, 10) == exactly(10)
+
+  late.record(10_000, 30)
+  expect late.spans().map(span => span.start) == [6400]
+  expect late.degree_hours(all_time, 10) == exactly(20)
+}
+
+test "such a save is version 3, and those after the first reading are as they'd be with no pour" {
+  var log = CuringLog(1, hour, probe, base: 10, pour: -1000)
+  expect codec.hex(saved(log)) == version_3.replace(" ", "")
+  log.record(1 * hour, 30)
+  log.record(2 * hour, -10)
+  expect codec.hex(saved(log)) == version_1.replace(" ", "")
+}
+
+test "a pour at either end of time is restored, and one at the start is saved as none" {
+  pour = each(all_time.from, all_time.from + 1, 0, all_time.to)
+  var log = restored(poured_at(pour))
+  var latest: Time? = none
+  log.record(all_time.from, 30) catch OutOfOrder(problem) { latest = problem.latest }
+  expect latest == pour
+  expect (saved(log) == saved(CuringLog(48, hour, base: 10))) == (pour == all_time.from)
 }
 
 test "a base of zero isn't restored as no base" {
@@ -272,7 +309,7 @@ test "a save whose spans overlap or are out of order is damaged, though its chec
 test "so is one with an unknown version, or a setting or a count that can't be" {
   log = CuringLog(2, hour, probe)
   change = each(
-    (in_header(:mark), 0x03_47_4f_4c_45_52_55_43),
+    (in_header(:mark), 0x04_47_4f_4c_45_52_55_43),
     (in_header(:mark), 0x02_47_4f_4c_45_52_55_43),
     (in_header(:mark), 0x00_47_4f_4c_45_52_55_43),
     (in_header(:capacity), 0),
@@ -333,6 +370,12 @@ test "so is one of any version but 2 with a slower span, or of version 2 without
   mark = (in_header(:mark), 0x47_4f_4c_45_52_55_43 + (version << 56))
   expect is_refused(log, [mark]) == (version != 1)
   expect is_refused(log, [mark, (in_header(:interval), hour - 1)]) == (version != 2)
+}
+
+test "so is one of version 3 with a pour that can't be, or with anything after its header" {
+  expect is_limit(poured_at(0), in_header(:count), all_time.from + 1, step: -1)
+  expect is_limit(poured_at(0), in_header(:count), all_time.to, step: 1)
+  expect is_refused(poured_at(1), [(in_span(each(0, 47), :end), 1)])
 }
 
 test "so is one with a sum that its low and high rule out" {
@@ -425,6 +468,13 @@ test "a save with no readings is the earliest" {
   early.record(all_time.from + 1, 20)
   expect place_taken(saved(steady(0)), saved(early)) == :second
   expect place_taken(saved(early), saved(steady(0))) == :first
+}
+
+test "unless it has a pour, which counts as its last reading" {
+  pour = each(3 * hour - 1, 3 * hour, 3 * hour + 1)
+  (poured, read) = (saved(poured_at(pour)), saved(steady(3)))
+  expect (place_taken(poured, read) == :first) == (pour >= 3 * hour)
+  expect (place_taken(read, poured) == :second) == (pour > 3 * hour)
 }
 
 test "the only sound save is taken, even if the other place has a later one that's forged" {
