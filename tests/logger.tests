@@ -1,6 +1,9 @@
 // README.md's logger, on a device whose battery keeps going flat.
 
-import curelog { CuringLog, Place, RestoreError, Temperature, Time, all_time, save_size }
+import curelog {
+  Bounds, CuringLog, DegreeHours, Place, RestoreError, Temperature, Time, all_time, save_size,
+}
+import system { FakeLog }
 
 port Device {
   read(place: Place) -> List<u8>
@@ -36,9 +39,10 @@ fn run_logger() {
 // It reads 30 each hour until `flat_at`. Each write from `torn_from` on stops after `torn_size`.
 type FakeDevice {
   places: List<List<u8>> = List.filled(2, List.filled(4096, u8(255))),
+  poured_at: Time = 0,
   hour: Int = 0,
   flat_at: Int = 0,
-  torn_from: Int = 0,
+  torn_from: Int = Int.max_value(),
   torn_size: Size = 0,
 }
 
@@ -69,4 +73,39 @@ test "a logger loses only the readings whose saves were torn" {
     (log, _) = CuringLog.restore_latest(device.places[0], device.places[1])
     expect log.degree_hours(all_time, 10).lower.units == 20_00 * stored * life
   }
+}
+
+// Starts the logger, has it read at each of these hours, and returns what it said.
+fn run_hours(edit device: FakeDevice, from: Int, to: Int) -> List<Text> {
+  device.hour = from - 1
+  device.flat_at = to
+  var said = FakeLog.new()
+  with Device = edit device, Log = edit said { run_logger() }
+  said.lines
+}
+
+fn after_ten_days() -> FakeDevice {
+  var device = FakeDevice {}
+  expect run_hours(edit device, 1, 240) == []
+  device
+}
+
+fn FakeDevice.restored_bounds(self) -> Bounds {
+  CuringLog.restore_latest(@places[0], @places[1]).0.degree_hours(all_time, 10)
+}
+
+fn exactly(amount: DegreeHours) -> Bounds { Bounds { lower: amount, upper: amount } }
+
+test "a new pour doesn't get the old one's warmth, whether or not a place was blanked" {
+  var device = after_ten_days()
+  blanked: Place? = each(Place.first, Place.second, none)
+  if blanked is some(place) { device.places[Int(place)].fill(255) }
+  device.poured_at = 959 * 3600
+
+  said = run_hours(edit device, 960, 960)
+  expect device.restored_bounds() == exactly(20)
+  expect said.any(line => line.contains("earlier pour"))
+
+  _ = run_hours(edit device, 961, 961)
+  expect device.restored_bounds() == exactly(40)
 }
