@@ -36,6 +36,17 @@ fn run_logger() {
   }
 }
 
+const readme: [u8] = embed "../README.md"
+const this_file: [u8] = embed "logger.tests"
+
+test "the logger here is the one in README.md" {
+  example = readme.cut_bytes("port Device").1 else panic("README.md has a logger")
+  expect this_file.contains(example.cut_bytes("```").0)
+}
+
+// A write that the logger asked for.
+data Write { place: Place, bytes: List<u8>, pour: Time }
+
 // It reads 30 each hour until `flat_at`. Each write from `torn_from` on stops after `torn_size`.
 type FakeDevice {
   places: List<List<u8>> = List.filled(2, List.filled(4096, u8(255))),
@@ -44,6 +55,7 @@ type FakeDevice {
   flat_at: Int = 0,
   torn_from: Int = Int.max_value(),
   torn_size: Size = 0,
+  writes: List<Write> = [],
 }
 
 FakeDevice is Device {
@@ -52,6 +64,7 @@ FakeDevice is Device {
   fn write(edit self, place: Place, bytes: [u8]) -> Bool {
     size = if @hour < @torn_from { bytes.size } else { @torn_size }
     @places[Int(place)][..size].copy_from(bytes[..size])
+    @writes.push(Write { place, bytes, pour: @poured_at })
     size == bytes.size
   }
 
@@ -108,4 +121,53 @@ test "a new pour doesn't get the old one's warmth, whether or not a place was bl
 
   _ = run_hours(edit device, 961, 961)
   expect device.restored_bounds() == exactly(40)
+}
+
+// The write that a place still has the whole of, if there is one.
+fn FakeDevice.held_in(self, place: Place) -> Write? {
+  @writes.last_where(write => @places[Int(place)].starts_with(write.bytes))
+}
+
+type Few = Int where 0 <= it <= 3
+type WithinAnHour = Int where -3600 <= it < 3600
+
+// What happens to the logger from one start to the next.
+data Life {
+  new_pour: WithinAnHour?,  // From the start, before which the logger was off for an hour.
+  blanked: Place?,
+  stored: Few,  // The number of readings that are saved, and then of those whose saves are torn.
+  torn: Few,
+}
+
+type Lives = List<Life> where it.size <= 12
+
+test "whatever happens to it, the logger saves this pour's log and no other" (lives: Lives) {
+  var device = FakeDevice { torn_size: each(0, 100) }
+  for life in lives {
+    start = device.hour + 1
+    if life.new_pour is some(offset) { device.poured_at = start * 3600 + offset }
+    if life.blanked is some(place) { device.places[Int(place)].fill(0) }
+    device.torn_from = start + life.stored + 1
+
+    // The log should go on from the last save of this pour that's still there, or from nothing.
+    held = Place.all.filter_map(place => device.held_in(place))
+    ours = held.filter(write => write.pour == device.poured_at)
+    carried = device.writes.last_where(write => ours.has(write))
+    var log = CuringLog(48, 3600, base: 10, pour: device.poured_at)
+    if carried is some(write) { log = CuringLog.restore(write.bytes) }
+
+    earlier_writes = device.writes.size
+    said = run_hours(edit device, start + 1, start + life.stored + life.torn)
+    expect said.count(line => line.contains("earlier pour")) == held.size - ours.size
+
+    writes = device.writes[earlier_writes..]
+    expect writes.size == life.stored + life.torn
+    var last_sound = carried?.place
+    for i, write in writes {
+      log.record((start + 1 + i) * 3600, 30)
+      expect CuringLog.restore(write.bytes).spans().list() == log.spans().list()
+      expect write.place != last_sound
+      if i < life.stored { last_sound = write.place }
+    }
+  }
 }
