@@ -36,6 +36,7 @@ reported since hasn't taken it back.
 17. No reading stands for more than the interval that was in force when it was recorded.
 18. A log that's given the pour never credits time before it. Above its base, the period from the pour
     to its latest reading is as exact as all time, and never takes a target back.
+19. README.md's logger never counts an earlier pour.
 
 ## Other rules
 - A reading stands for the time since the last one that was taken, up to the interval that's in force
@@ -75,3 +76,5 @@ reported since hasn't taken it back.
   settings differ. So two saves that differ only by a change of interval tie, and the first is taken.
 - A log doesn't remember its earlier intervals, so a version 2 save has no limit on the time that one
   reading stood for, beyond its span's length.
+- README.md's logger judges each place by itself. It reports an earlier pour's save at every start that
+  finds one, even if it goes on from this pour's save in the other place.

@@ -67,6 +67,7 @@ demo/main.stet is a longer example, of a wall that cures for two weeks.
 | `save(edit buffer)` | Writes the log at the start of `buffer`, and leaves any spare bytes alone. It fails with `BufferTooSmall { needed }`, and then changes nothing. |
 | `CuringLog.restore(bytes)` | Sets up the log that was saved at the start of `bytes`, with the settings and the interval that it had then. It fails with a `RestoreError`, which is `:blank` for no bytes, all 0 or all 255, and `:damaged` for anything else that isn't a sound save. |
 | `CuringLog.restore_latest(first, second)` | Restores the sound save whose last reading is later, or the first on a tie, and returns the log and its `Place`. A save with no readings counts its pour as its last. If neither is sound, it fails as `:blank` when both are blank, and otherwise as `:damaged`. |
+| `save_starts_before(bytes, pour)` | Says whether `bytes` begin with a sound save that has time from before `pour`. If it has no readings, that's whether its own pour is earlier, or it has none. |
 
 - **A reading stands for the time since the one before it, up to one interval.** The rest of a longer
   wait is a gap. `all_time` is the period that has everything.
@@ -125,19 +126,32 @@ Your program stores the bytes. Power can fail during a save, so keep two places,
 turns. Here `Device` stands for your own storage and sensor.
 
 ```stet
-import site/curelog { CuringLog, Place, Temperature, Time, save_size }
+import site/curelog { CuringLog, Place, Temperature, Time, save_size, save_starts_before }
 
 port Device {
+  pour() -> Time
   read(place: Place) -> List<u8>
   write(place: Place, bytes: [u8]) -> Bool  // Whether all of them were stored.
   next_reading() -> (Time, Temperature)?
 }
 
+// Returns what's in a place, but takes an earlier pour's save for blank.
+fn load(place: Place, pour: Time) -> List<u8> {
+  bytes = Device.read(place)
+  if save_starts_before(bytes, pour) {
+    Log.line("the {place} place has an earlier pour, which isn't counted")
+    return []
+  }
+
+  bytes
+}
+
 // Returns the log, and the place for its next save.
 fn start_up() -> (CuringLog, Place) {
-  (log, place) = CuringLog.restore_latest(Device.read(:first), Device.read(:second)) catch problem {
+  pour = Device.pour()
+  (log, place) = CuringLog.restore_latest(load(:first, pour), load(:second, pour)) catch problem {
     if problem == :damaged { Log.line("{problem}, so a new one begins") }
-    return (CuringLog(capacity: 48, interval: 3600, base: 10), :first)
+    return (CuringLog(capacity: 48, interval: 3600, base: 10, pour: pour), :first)
   }
 
   (log, place.other())
@@ -161,8 +175,9 @@ fn run_logger() {
 
 - **The clock must carry on across a restart.** If it starts again from zero, every reading is
   refused as out of order until it passes the last one that was saved.
-- **Blank both places for a new pour,** by filling each with 0 or with 255. Otherwise the logger
-  restores the old pour, and counts its warmth for the new one.
+- **For a new pour, give the device its time and restart the logger.** Nothing needs blanking. A save
+  that has any time from before the pour is reported and isn't carried on, even if it's of the same
+  concrete, as when the pour's time is corrected or the log was set up without it.
 - **A careful forgery can't be detected.** The checks are for accidents, and anyone can make them
   come out right. A forged log can't cause a panic, but its answers mean nothing.
 - **Readings after the last save are lost,** and their time is like any other outage. So a restored
@@ -278,6 +293,8 @@ that save.
 - Given two places, it succeeds if either is sound, and names the place that it took. Of two sound
   saves it takes the one with the later last reading. On a tie it takes the first place, even if the
   second was saved later. It fails as blank exactly when both are blank.
+- `save_starts_before` is true exactly of a sound save whose log starts before the pour. If it's false
+  of one, the restored log credits no time before the pour, as if it had been given it.
 
 **The calls**
 - None of them panics or runs forever, whatever bytes a log is restored from.
@@ -329,7 +346,8 @@ that save.
 - That two logs with the same readings, of which only one has a base, end up with the same spans
   apart from their earnings. Each is proved to merge by the same rule, which doesn't use the base.
 - That a setting which is left out means no base, no pour, or any temperature.
-- That the logger above loses only the readings whose saves were torn (tests/logger.tests).
+- That the logger above loses only the readings whose saves were torn, and never counts an earlier
+  pour (tests/logger.tests).
 - The failures' messages.
 
 The proofs' own definitions could be wrong, so the tests also compare the package with a plain

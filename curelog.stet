@@ -552,6 +552,20 @@ pub fn CuringLog.restore_latest(first: [u8], second: [u8]) -> (CuringLog, Place)
   }
 }
 
+// Whether the bytes begin with a sound save that has time from before `pour`, or whose first
+// reading could stand for some.
+pub fn save_starts_before(bytes: [u8], pour: Time) -> Bool {
+  claim every log: CuringLog {
+    if log.is_saved_in(bytes) { result == (log.start() < pour) }
+  }
+
+  claim if result { CuringLog.restore(bytes) succeeds }
+  claim never allocates
+  claim terminates
+
+  SoundSave.of(bytes) is some(save) and save.start() < pour
+}
+
 fn CuringLog.from_save(save: SoundSave) -> CuringLog {
   claim result.settings() == save.settings and result.timeline.spans == save.spans
 

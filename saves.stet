@@ -239,6 +239,15 @@ internal fn SoundSave.of(bytes: [u8]) -> SoundSave? {
   SoundSave { bytes, count, settings: found, latest, spans: proof_only(seen) }
 }
 
+// The earliest time that the saved log credits, or ever could.
+internal fn SoundSave.start(self) -> Time {
+  claim result == (@spans.first()?.start else @latest)
+
+  if @count == 0 { return @latest }
+  prove has_span(@bytes, header_size, @spans[0])
+  Time.of(load(@bytes, header_size)) else panic("it was checked")
+}
+
 // The heap and the links aren't saved, since adding the spans in order makes them again.
 internal fn SoundSave.timeline(self) -> Timeline {
   claim result.spans == @spans and result.capacity() == @settings.capacity

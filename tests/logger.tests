@@ -2,20 +2,34 @@
 
 import curelog {
   Bounds, CuringLog, DegreeHours, Place, RestoreError, Temperature, Time, all_time, save_size,
+  save_starts_before,
 }
 import system { FakeLog }
 
 port Device {
+  pour() -> Time
   read(place: Place) -> List<u8>
   write(place: Place, bytes: [u8]) -> Bool  // Whether all of them were stored.
   next_reading() -> (Time, Temperature)?
 }
 
+// Returns what's in a place, but takes an earlier pour's save for blank.
+fn load(place: Place, pour: Time) -> List<u8> {
+  bytes = Device.read(place)
+  if save_starts_before(bytes, pour) {
+    Log.line("the {place} place has an earlier pour, which isn't counted")
+    return []
+  }
+
+  bytes
+}
+
 // Returns the log, and the place for its next save.
 fn start_up() -> (CuringLog, Place) {
-  (log, place) = CuringLog.restore_latest(Device.read(:first), Device.read(:second)) catch problem {
+  pour = Device.pour()
+  (log, place) = CuringLog.restore_latest(load(:first, pour), load(:second, pour)) catch problem {
     if problem == :damaged { Log.line("{problem}, so a new one begins") }
-    return (CuringLog(capacity: 48, interval: 3600, base: 10), :first)
+    return (CuringLog(capacity: 48, interval: 3600, base: 10, pour: pour), :first)
   }
 
   (log, place.other())
@@ -59,6 +73,8 @@ type FakeDevice {
 }
 
 FakeDevice is Device {
+  fn pour(self) -> Time { @poured_at }
+
   fn read(self, place: Place) -> List<u8> { @places[Int(place)] }
 
   fn write(edit self, place: Place, bytes: [u8]) -> Bool {
@@ -120,6 +136,27 @@ test "a new pour doesn't get the old one's warmth, whether or not a place was bl
   expect said.any(line => line.contains("earlier pour"))
 
   _ = run_hours(edit device, 961, 961)
+  expect device.restored_bounds() == exactly(40)
+}
+
+test "nor does one that's poured a second after the old log starts" {
+  var device = after_ten_days()
+  device.poured_at = 1
+  expect run_hours(edit device, 241, 241) == [
+    "the first place has an earlier pour, which isn't counted",
+    "the second place has an earlier pour, which isn't counted",
+  ]
+
+  expect device.restored_bounds() == exactly(20)
+}
+
+test "this pour's save is carried on, even if an earlier pour's has a later last reading" {
+  var device = FakeDevice { poured_at: 959 * 3600 }
+  var leapt = CuringLog(48, 3600, base: 10, pour: 0)
+  for at in [3600, all_time.to] { leapt.record(at, 30) }
+  leapt.save(edit device.places[1])
+
+  for hour in [960, 961] { _ = run_hours(edit device, hour, hour) }
   expect device.restored_bounds() == exactly(40)
 }
 

@@ -4,7 +4,7 @@ import codec
 import crc
 import curelog {
   Bounds, BufferTooSmall, Capacity, CuringLog, DegreeHours, OutOfOrder, OutOfRange, Period, Place,
-  RestoreError, SensorRange, Temperature, Time, all_time, save_size,
+  RestoreError, SensorRange, Temperature, Time, all_time, save_size, save_starts_before,
 }
 
 const hour = 3600
@@ -496,4 +496,16 @@ test "with no sound save, two places are blank only if both are" {
   expect CuringLog.restore_latest(blank, damaged) fails :damaged
   expect CuringLog.restore_latest(damaged, blank) fails :damaged
   expect CuringLog.restore_latest(damaged, damaged) fails :damaged
+}
+
+test "a save starts where its oldest span does, or at its pour if it has no readings" {
+  var late = poured_at(1000)
+  late.record(10_000, 30)
+  (log, start) = each((steady(9), 0), (late, 6400), (poured_at(1000), 1000))
+  expect not save_starts_before(saved(log), start) and save_starts_before(saved(log), start + 1)
+}
+
+test "one with neither starts before any pour, and bytes that aren't a save start before none" {
+  expect save_starts_before(saved(steady(0)), all_time.from + 1)
+  expect not save_starts_before(saved(steady(3))[..each(0, 300)], all_time.to)
 }
