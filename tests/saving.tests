@@ -456,10 +456,28 @@ test "neither the number of readings nor the settings decide between two saves" 
   expect place_taken(saved(sparse), saved(steady(9))) == :first
 }
 
-test "two saves that differ only by a change of interval tie" {
+test "a change to a shorter interval is restored from either place, so an outage earns no more" {
+  var before = hourly(48, [30], base: 10)
+  longer = saved(before)
+  before.set_interval(600)
+  shorter = saved(before)
+
+  (first, second) = each((longer, shorter), (shorter, longer))
+  var (log, place) = CuringLog.restore_latest(first, second)
+  log.record(2 * hour, 30)
+  expect log.degree_hours(all_time, 10) == Bounds { lower: 23.33, upper: 23.34 }
+  expect log.interval == 600 and (place == :first) == (first == shorter)
+  expect place_taken(first, first) == :first
+}
+
+test "a change to a longer one is lost until there's been another reading" {
   var changed = steady(3)
-  changed.set_interval(each(600, 2 * hour))
+  changed.set_interval(2 * hour)
   expect place_taken(saved(steady(3)), saved(changed)) == :first
+  expect place_taken(saved(changed), saved(steady(3))) == :second
+
+  changed.record(3 * hour + 1, 30)
+  expect place_taken(saved(steady(3)), saved(changed)) == :second
   expect place_taken(saved(changed), saved(steady(3))) == :first
 }
 
