@@ -538,6 +538,13 @@ pub fn CuringLog.restore_latest(first: [u8], second: [u8]) -> (CuringLog, Place)
     }
   }
 
+  // A restart never credits more of an outage than a save that's just as late would have.
+  claim every log: CuringLog {
+    if succeeds and (log.is_saved_in(first) or log.is_saved_in(second)) {
+      result.0.latest != log.latest or result.0.interval <= log.interval
+    }
+  }
+
   claim (fails :blank) == (is_blank(first) and is_blank(second))
   claim if fails { Timeline.new never called }
   claim Timeline.new.calls.size <= 1
