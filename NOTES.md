@@ -37,6 +37,7 @@ reported since hasn't taken it back.
 18. A log that's given the pour never credits time before it. Above its base, the period from the pour
     to its latest reading is as exact as all time, and never takes a target back.
 19. README.md's logger never counts an earlier pour.
+20. Of two sound saves whose last readings tie, I never get the longer interval.
 
 ## Other rules
 - A reading stands for the time since the last one that was taken, up to the interval that's in force
@@ -72,8 +73,8 @@ reported since hasn't taken it back.
   no room for one of them is damaged. So are any earnings in a save with no base.
 - A save is also damaged if a setting is one that setup wouldn't take, or if a byte that a save
   leaves as zero isn't.
-- Of two places, only the time of the last reading decides between two sound saves, even if their
-  settings differ. So two saves that differ only by a change of interval tie, and the first is taken.
+- Of two places, only the time of the last reading and then the interval decide between two sound
+  saves, even if their other settings differ.
 - A log doesn't remember its earlier intervals, so a version 2 save has no limit on the time that one
   reading stood for, beyond its span's length.
 - README.md's logger judges each place by itself. It reports an earlier pour's save at every start that

@@ -66,7 +66,7 @@ demo/main.stet is a longer example, of a wall that cures for two weeks.
 | `save_size(capacity)` | Returns the bytes that a save takes, which is 80, plus 64 for each span of the capacity. |
 | `save(edit buffer)` | Writes the log at the start of `buffer`, and leaves any spare bytes alone. It fails with `BufferTooSmall { needed }`, and then changes nothing. |
 | `CuringLog.restore(bytes)` | Sets up the log that was saved at the start of `bytes`, with the settings and the interval that it had then. It fails with a `RestoreError`, which is `:blank` for no bytes, all 0 or all 255, and `:damaged` for anything else that isn't a sound save. |
-| `CuringLog.restore_latest(first, second)` | Restores the sound save whose last reading is later, or the first on a tie, and returns the log and its `Place`. A save with no readings counts its pour as its last. If neither is sound, it fails as `:blank` when both are blank, and otherwise as `:damaged`. |
+| `CuringLog.restore_latest(first, second)` | Restores the sound save whose last reading is later, and returns the log and its `Place`. A save with no readings counts its pour as its last. On a tie it takes the shorter interval, or the first place if those tie too. If neither is sound, it fails as `:blank` when both are blank, and otherwise as `:damaged`. |
 | `save_starts_before(bytes, pour)` | Says whether `bytes` begin with a sound save that has time from before `pour`. If it has no readings, that's whether its own pour is earlier, or it has none. |
 
 - **A reading stands for the time since the one before it, up to one interval.** The rest of a longer
@@ -118,8 +118,9 @@ fn main() {
   interval. A longer one can credit an outage as if it had been read, and a shorter one can leave
   most of an ordinary wait as a gap.
 - **Make it before that reading's save.** A change has no time of its own, so two saves with no
-  reading between them tie, and `restore_latest` takes the first place even if it has the old
-  interval. After a restart, read at the pace of `log.interval`, or set it again.
+  reading between them tie, and `restore_latest` takes the one with the shorter interval. A change to
+  a longer interval can therefore still be lost. After a restart, read at the pace of `log.interval`,
+  or set it again.
 
 ## Saving and restoring
 Your program stores the bytes. Power can fail during a save, so keep two places, and save to them by
@@ -291,8 +292,9 @@ that save.
 - Restoring takes only bytes that have the layout, with spans that pass the checks above. It fails
   as blank exactly when there are no bytes, or all are 0, or all are 255.
 - Given two places, it succeeds if either is sound, and names the place that it took. Of two sound
-  saves it takes the one with the later last reading. On a tie it takes the first place, even if the
-  second was saved later. It fails as blank exactly when both are blank.
+  saves it takes the one with the later last reading. On a tie it takes the shorter interval, even if
+  the other was saved later, or the first place if those tie too. It fails as blank exactly when both
+  are blank.
 - `save_starts_before` is true exactly of a sound save whose log starts before the pour. If it's false
   of one, the restored log credits no time before the pour, as if it had been given it.
 

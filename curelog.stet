@@ -472,6 +472,10 @@ internal spec fn CuringLog.is_like(self, other: CuringLog) -> Bool {
   @settings() == other.settings() and @timeline.spans == other.timeline.spans
 }
 
+spec fn CuringLog.outranks(self, other: CuringLog) -> Bool {
+  @latest > other.latest or (@latest == other.latest and @interval < other.interval)
+}
+
 spec fn is_blank(bytes: [u8]) -> Bool {
   (every byte in bytes { byte == 0 }) or (every byte in bytes { byte == 255 })
 }
@@ -515,26 +519,26 @@ pub fn CuringLog.restore(bytes: [u8]) -> CuringLog fails RestoreError {
   fail if saves.is_blank(bytes) { RestoreError.blank } else { RestoreError.damaged }
 }
 
-// Sets up the log from whichever place has the sound save with the later last reading, or from the
-// first on a tie. It also returns that place, so that the next save can go to the other.
+// Sets up the log from whichever place has the sound save with the later last reading. On a tie it
+// takes the one with the shorter interval, or the first if those tie too. It also returns that
+// place, so that the next save can go to the other.
 pub fn CuringLog.restore_latest(first: [u8], second: [u8]) -> (CuringLog, Place)
     fails RestoreError {
   claim if succeeds {
     result.0.is_saved_in(if result.1 == :first { first } else { second })
   }
 
-  // No sound save is passed over for an earlier one, or the first for one that's just as late.
+  // No sound save is passed over for a worse one, or the first for one that's just as good.
   claim every log: CuringLog {
     if log.is_saved_in(first) {
-      succeeds
-        and if result.1 == :first { result.0.is_like(log) } else { result.0.latest > log.latest }
+      succeeds and if result.1 == :first { result.0.is_like(log) } else { result.0.outranks(log) }
     }
   }
 
   claim every log: CuringLog {
     if log.is_saved_in(second) {
       succeeds
-        and if result.1 == :second { result.0.is_like(log) } else { result.0.latest >= log.latest }
+        and if result.1 == :second { result.0.is_like(log) } else { not log.outranks(result.0) }
     }
   }
 
@@ -551,12 +555,19 @@ pub fn CuringLog.restore_latest(first: [u8], second: [u8]) -> (CuringLog, Place)
   claim terminates
 
   match (SoundSave.of(first), SoundSave.of(second)) {
-    (some(a), some(b)) if b.latest > a.latest => (CuringLog.from_save(b), :second)
+    (some(a), some(b)) if is_preferred(b, a) => (CuringLog.from_save(b), :second)
     (some(a), _) => (CuringLog.from_save(a), :first)
     (none, some(b)) => (CuringLog.from_save(b), :second)
     (none, none) if saves.is_blank(first) and saves.is_blank(second) => fail RestoreError.blank
     (none, none) => fail RestoreError.damaged
   }
+}
+
+// Saves with no reading between them can't show which came later. The shorter interval is the
+// cautious one, since it credits less of an outage.
+fn is_preferred(save: SoundSave, other: SoundSave) -> Bool {
+  if save.latest != other.latest { return save.latest > other.latest }
+  save.settings.interval < other.settings.interval
 }
 
 // Whether the bytes begin with a sound save that has time from before `pour`, or whose first

@@ -448,7 +448,7 @@ test "the later last reading wins, and the first place on a tie" {
   expect Place.first.other() == :second and Place.second.other() == :first
 }
 
-test "neither the number of readings nor the settings decide between two saves" {
+test "a later last reading wins, whatever the number of readings and the settings" {
   var sparse = CuringLog(1, 60)
   sparse.record(9 * hour, 20)
   (log, place) = CuringLog.restore_latest(saved(steady(8)), saved(sparse))
