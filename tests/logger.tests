@@ -69,13 +69,17 @@ type FakeDevice {
   flat_at: Int = 0,
   torn_from: Int = Int.max_value(),
   torn_size: Size = 0,
+  unreadable: List<Place> = [],
   writes: List<Write> = [],
 }
 
 FakeDevice is Device {
   fn pour(self) -> Time { @poured_at }
 
-  fn read(self, place: Place) -> List<u8> { @places[Int(place)] }
+  // A read that fails can only return no bytes.
+  fn read(self, place: Place) -> List<u8> {
+    if @unreadable.has(place) { [] } else { @places[Int(place)] }
+  }
 
   fn write(edit self, place: Place, bytes: [u8]) -> Bool {
     size = if @hour < @torn_from { bytes.size } else { @torn_size }
@@ -158,6 +162,31 @@ test "this pour's save is carried on, even if an earlier pour's has a later last
 
   for hour in [960, 961] { _ = run_hours(edit device, hour, hour) }
   expect device.restored_bounds() == exactly(40)
+}
+
+const stopped = "the log may be in a place that wasn't read, so the logger stops"
+
+test "if both reads fail, the logger reports them and writes nothing" {
+  var device = FakeDevice { ..after_ten_days(), unreadable: [:first, :second], writes: [] }
+  said = run_hours(edit device, 241, 242)
+  expect device.restored_bounds() == exactly(4800) and device.writes == []
+  expect said == ["couldn't read the first place", "couldn't read the second place", stopped]
+}
+
+test "so it does if one fails, and the other place is blank or damaged" {
+  place = each(Place.all)
+  var device = FakeDevice { ..after_ten_days(), unreadable: [place], writes: [] }
+  device.places[Int(place.other())].fill(each(255, 7))
+  said = run_hours(edit device, 241, 242)
+  expect device.writes.size == 0
+  expect said == ["couldn't read the {place} place", stopped]
+}
+
+test "if one fails and the other has this pour's save, it reports the failure and carries on" {
+  var device = FakeDevice { ..after_ten_days(), unreadable: [:second] }
+  expect run_hours(edit device, 241, 241) == ["couldn't read the second place"]
+  expect device.restored_bounds() == exactly(4800)
+  expect CuringLog.restore(device.places[0]).spans().last()?.end == 239 * 3600
 }
 
 // The write that a place still has the whole of, if there is one.
