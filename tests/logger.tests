@@ -201,6 +201,7 @@ type WithinAnHour = Int where -3600 <= it < 3600
 data Life {
   new_pour: WithinAnHour?,  // From the start, before which the logger was off for an hour.
   blanked: Place?,
+  unreadable: (Bool, Bool),
   stored: Few,  // The number of readings that are saved, and then of those whose saves are torn.
   torn: Few,
 }
@@ -213,10 +214,15 @@ test "whatever happens to it, the logger saves this pour's log and no other" (li
     start = device.hour + 1
     if life.new_pour is some(offset) { device.poured_at = start * 3600 + offset }
     if life.blanked is some(place) { device.places[Int(place)].fill(0) }
+    device.unreadable = Place.all.filter(place => {
+      if place == :first { life.unreadable.0 } else { life.unreadable.1 }
+    })
+
     device.torn_from = start + life.stored + 1
 
-    // The log should go on from the last save of this pour that's still there, or from nothing.
-    held = Place.all.filter_map(place => device.held_in(place))
+    // The log should go on from the last save of this pour that can be read, or from nothing.
+    readable = Place.all.filter(place => not device.unreadable.has(place))
+    held = readable.filter_map(place => device.held_in(place))
     ours = held.filter(write => write.pour == device.poured_at)
     carried = device.writes.last_where(write => ours.has(write))
     var log = CuringLog(48, 3600, base: 10, pour: device.poured_at)
@@ -225,9 +231,14 @@ test "whatever happens to it, the logger saves this pour's log and no other" (li
     earlier_writes = device.writes.size
     said = run_hours(edit device, start + 1, start + life.stored + life.torn)
     expect said.count(line => line.contains("earlier pour")) == held.size - ours.size
+    expect said.filter(line => line.starts_with("couldn't read"))
+      == device.unreadable.map(place => "couldn't read the {place} place")
 
+    // It can only go on from nothing if it has seen that there's nothing to lose.
+    may_run = carried is not none or device.unreadable.is_empty()
     writes = device.writes[earlier_writes..]
-    expect writes.size == life.stored + life.torn
+    expect writes.size == if may_run { life.stored + life.torn } else { 0 }
+    expect said.has(stopped) == not may_run
     var last_sound = carried?.place
     for i, write in writes {
       log.record((start + 1 + i) * 3600, 30)
