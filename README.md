@@ -131,14 +131,18 @@ import site/curelog { CuringLog, Place, Temperature, Time, save_size, save_start
 
 port Device {
   pour() -> Time
-  read(place: Place) -> List<u8>
+  read(place: Place) -> List<u8>?           // It's none if the read failed.
   write(place: Place, bytes: [u8]) -> Bool  // Whether all of them were stored.
   next_reading() -> (Time, Temperature)?
 }
 
-// Returns what's in a place, but takes an earlier pour's save for blank.
-fn load(place: Place, pour: Time) -> List<u8> {
-  bytes = Device.read(place)
+// Returns what's in a place, or none if it can't be read. An earlier pour's save counts as blank.
+fn load(place: Place, pour: Time) -> List<u8>? {
+  bytes = Device.read(place) else {
+    Log.line("couldn't read the {place} place")
+    return none
+  }
+
   if save_starts_before(bytes, pour) {
     Log.line("the {place} place has an earlier pour, which isn't counted")
     return []
@@ -147,10 +151,16 @@ fn load(place: Place, pour: Time) -> List<u8> {
   bytes
 }
 
-// Returns the log, and the place for its next save.
-fn start_up() -> (CuringLog, Place) {
+// Returns the log and the place for its next save, or none if it isn't safe to go on.
+fn start_up() -> (CuringLog, Place)? {
   pour = Device.pour()
-  (log, place) = CuringLog.restore_latest(load(:first, pour), load(:second, pour)) catch problem {
+  (first, second) = (load(:first, pour), load(:second, pour))
+  (log, place) = CuringLog.restore_latest(first else [], second else []) catch problem {
+    if first is none or second is none {
+      Log.line("the log may be in a place that wasn't read, so the logger stops")
+      return none
+    }
+
     if problem == :damaged { Log.line("{problem}, so a new one begins") }
     return (CuringLog(capacity: 48, interval: 3600, base: 10, pour: pour), :first)
   }
@@ -159,7 +169,7 @@ fn start_up() -> (CuringLog, Place) {
 }
 
 fn run_logger() {
-  var (log, place) = start_up()
+  var (log, place) = start_up() else return
   var buffer = List.filled(save_size(log.capacity()), u8(0))
   while Device.next_reading() is some((at, temperature)) {
     log.record(at, temperature) catch problem {
@@ -179,6 +189,9 @@ fn run_logger() {
 - **For a new pour, give the device its time and restart the logger.** Nothing needs blanking. A save
   that has any time from before the pour is reported and isn't carried on, even if it's of the same
   concrete, as when the pour's time is corrected or the log was set up without it.
+- **Have your device say when a read fails,** since no bytes count as blank. The logger then goes on
+  if the other place has a sound save of this pour. Its next save replaces whatever it couldn't read,
+  which may have been later. Otherwise it stops without writing, until a start that can read more.
 - **A careful forgery can't be detected.** The checks are for accidents, and anyone can make them
   come out right. A forged log can't cause a panic, but its answers mean nothing.
 - **Readings after the last save are lost,** and their time is like any other outage. So a restored
@@ -348,8 +361,8 @@ that save.
 - That two logs with the same readings, of which only one has a base, end up with the same spans
   apart from their earnings. Each is proved to merge by the same rule, which doesn't use the base.
 - That a setting which is left out means no base, no pour, or any temperature.
-- That the logger above loses only the readings whose saves were torn, and never counts an earlier
-  pour (tests/logger.tests).
+- That the logger above loses only the readings whose saves were torn or couldn't be read, never
+  counts an earlier pour, and reports every failed read (tests/logger.tests).
 - The failures' messages.
 
 The proofs' own definitions could be wrong, so the tests also compare the package with a plain

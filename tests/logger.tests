@@ -8,14 +8,18 @@ import system { FakeLog }
 
 port Device {
   pour() -> Time
-  read(place: Place) -> List<u8>
+  read(place: Place) -> List<u8>?           // It's none if the read failed.
   write(place: Place, bytes: [u8]) -> Bool  // Whether all of them were stored.
   next_reading() -> (Time, Temperature)?
 }
 
-// Returns what's in a place, but takes an earlier pour's save for blank.
-fn load(place: Place, pour: Time) -> List<u8> {
-  bytes = Device.read(place)
+// Returns what's in a place, or none if it can't be read. An earlier pour's save counts as blank.
+fn load(place: Place, pour: Time) -> List<u8>? {
+  bytes = Device.read(place) else {
+    Log.line("couldn't read the {place} place")
+    return none
+  }
+
   if save_starts_before(bytes, pour) {
     Log.line("the {place} place has an earlier pour, which isn't counted")
     return []
@@ -24,10 +28,16 @@ fn load(place: Place, pour: Time) -> List<u8> {
   bytes
 }
 
-// Returns the log, and the place for its next save.
-fn start_up() -> (CuringLog, Place) {
+// Returns the log and the place for its next save, or none if it isn't safe to go on.
+fn start_up() -> (CuringLog, Place)? {
   pour = Device.pour()
-  (log, place) = CuringLog.restore_latest(load(:first, pour), load(:second, pour)) catch problem {
+  (first, second) = (load(:first, pour), load(:second, pour))
+  (log, place) = CuringLog.restore_latest(first else [], second else []) catch problem {
+    if first is none or second is none {
+      Log.line("the log may be in a place that wasn't read, so the logger stops")
+      return none
+    }
+
     if problem == :damaged { Log.line("{problem}, so a new one begins") }
     return (CuringLog(capacity: 48, interval: 3600, base: 10, pour: pour), :first)
   }
@@ -36,7 +46,7 @@ fn start_up() -> (CuringLog, Place) {
 }
 
 fn run_logger() {
-  var (log, place) = start_up()
+  var (log, place) = start_up() else return
   var buffer = List.filled(save_size(log.capacity()), u8(0))
   while Device.next_reading() is some((at, temperature)) {
     log.record(at, temperature) catch problem {
@@ -76,9 +86,8 @@ type FakeDevice {
 FakeDevice is Device {
   fn pour(self) -> Time { @poured_at }
 
-  // A read that fails can only return no bytes.
-  fn read(self, place: Place) -> List<u8> {
-    if @unreadable.has(place) { [] } else { @places[Int(place)] }
+  fn read(self, place: Place) -> List<u8>? {
+    if @unreadable.has(place) { none } else { @places[Int(place)] }
   }
 
   fn write(edit self, place: Place, bytes: [u8]) -> Bool {
