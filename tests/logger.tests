@@ -71,7 +71,8 @@ test "the logger here is the one in README.md" {
 // A write that the logger asked for.
 data Write { place: Place, bytes: List<u8>, pour: Time }
 
-// It reads 30 each hour until `flat_at`. Each write from `torn_from` on stops after `torn_size`.
+// It reads 30 each hour until `flat_at`. Each write from `torn_from` on stops after `torn_size`,
+// unless it's to `sound_place`.
 type FakeDevice {
   places: List<List<u8>> = List.filled(2, List.filled(4096, u8(255))),
   poured_at: Time = 0,
@@ -79,6 +80,7 @@ type FakeDevice {
   flat_at: Int = 0,
   torn_from: Int = Int.max_value(),
   torn_size: Size = 0,
+  sound_place: Place? = none,
   unreadable: List<Place> = [],
   writes: List<Write> = [],
 }
@@ -91,7 +93,7 @@ FakeDevice is Device {
   }
 
   fn write(edit self, place: Place, bytes: [u8]) -> Bool {
-    size = if @hour < @torn_from { bytes.size } else { @torn_size }
+    size = if @hour < @torn_from or place == @sound_place { bytes.size } else { @torn_size }
     @places[Int(place)][..size].copy_from(bytes[..size])
     @writes.push(Write { place, bytes, pour: @poured_at })
     size == bytes.size
@@ -196,6 +198,13 @@ test "if one fails and the other has this pour's save, it reports the failure an
   expect run_hours(edit device, 241, 241) == ["couldn't read the second place"]
   expect device.restored_bounds() == exactly(4800)
   expect CuringLog.restore(device.places[0]).spans().last()?.end == 239 * 3600
+}
+
+test "every failed write is reported, and the other place is left alone" {
+  var device = FakeDevice { torn_from: 10, torn_size: each(0, 100), sound_place: :first }
+  said = run_hours(edit device, 1, 240)
+  expect CuringLog.restore(device.places[0]).degree_hours(all_time, 10) == exactly(180)
+  expect said.size == 231 and said.all(line => line == "couldn't write the second place")
 }
 
 // The write that a place still has the whole of, if there is one.
