@@ -69,16 +69,17 @@ test "the logger here is the one in README.md" {
 }
 
 // A write that the logger asked for.
-data Write { place: Place, bytes: List<u8>, pour: Time }
+data Write { place: Place, bytes: List<u8>, pour: Time, is_torn: Bool }
 
-// It reads 30 each hour until `flat_at`. Each write from `torn_from` on stops after `torn_size`,
-// unless it's to `sound_place`.
+// It reads 30 each hour until `flat_at`. Each write from `torn_from` up to `mended_at` stops after
+// `torn_size`, unless it's to `sound_place`.
 type FakeDevice {
   places: List<List<u8>> = List.filled(2, List.filled(4096, u8(255))),
   poured_at: Time = 0,
   hour: Int = 0,
   flat_at: Int = 0,
   torn_from: Int = Int.max_value(),
+  mended_at: Int = Int.max_value(),
   torn_size: Size = 0,
   sound_place: Place? = none,
   unreadable: List<Place> = [],
@@ -93,9 +94,10 @@ FakeDevice is Device {
   }
 
   fn write(edit self, place: Place, bytes: [u8]) -> Bool {
-    size = if @hour < @torn_from or place == @sound_place { bytes.size } else { @torn_size }
+    is_torn = @torn_from <= @hour < @mended_at and place != @sound_place
+    size = if is_torn { @torn_size } else { bytes.size }
     @places[Int(place)][..size].copy_from(bytes[..size])
-    @writes.push(Write { place, bytes, pour: @poured_at })
+    @writes.push(Write { place, bytes, pour: @poured_at, is_torn })
     size == bytes.size
   }
 
@@ -220,13 +222,16 @@ data Life {
   new_pour: WithinAnHour?,  // From the start, before which the logger was off for an hour.
   blanked: Place?,
   unreadable: (Bool, Bool),
-  stored: Few,  // The number of readings that are saved, and then of those whose saves are torn.
+  stored: Few,  // The numbers of readings whose saves are stored, then torn, and then stored again.
   torn: Few,
+  stored_again: Few,
 }
 
 type Lives = List<Life> where it.size <= 12
 
-test "whatever happens to it, the logger saves this pour's log and no other" (lives: Lives) {
+test "whatever happens to it, the logger saves only this pour's log, and hides no failure" (
+  lives: Lives,
+) {
   var device = FakeDevice { torn_size: each(0, 100) }
   for life in lives {
     start = device.hour + 1
@@ -237,6 +242,8 @@ test "whatever happens to it, the logger saves this pour's log and no other" (li
     })
 
     device.torn_from = start + life.stored + 1
+    device.mended_at = device.torn_from + life.torn
+    readings = life.stored + life.torn + life.stored_again
 
     // The log should go on from the last save of this pour that can be read, or from nothing.
     readable = Place.all.filter(place => not device.unreadable.has(place))
@@ -247,7 +254,7 @@ test "whatever happens to it, the logger saves this pour's log and no other" (li
     if carried is some(write) { log = CuringLog.restore(write.bytes) }
 
     earlier_writes = device.writes.size
-    said = run_hours(edit device, start + 1, start + life.stored + life.torn)
+    said = run_hours(edit device, start + 1, start + readings)
     expect said.count(line => line.contains("earlier pour")) == held.size - ours.size
     expect said.filter(line => line.starts_with("couldn't read"))
       == device.unreadable.map(place => "couldn't read the {place} place")
@@ -255,14 +262,19 @@ test "whatever happens to it, the logger saves this pour's log and no other" (li
     // It can only go on from nothing if it has seen that there's nothing to lose.
     may_run = carried is not none or device.unreadable.is_empty()
     writes = device.writes[earlier_writes..]
-    expect writes.size == if may_run { life.stored + life.torn } else { 0 }
+    expect writes.size == if may_run { readings } else { 0 }
     expect said.has(stopped) == not may_run
+    expect said.filter(line => line.starts_with("couldn't write"))
+      == writes
+        .filter(write => write.is_torn)
+        .map(write => "couldn't write the {write.place} place")
+
     var last_sound = carried?.place
     for i, write in writes {
       log.record((start + 1 + i) * 3600, 30)
       expect CuringLog.restore(write.bytes).spans().list() == log.spans().list()
       expect write.place != last_sound
-      if i < life.stored { last_sound = write.place }
+      if not write.is_torn { last_sound = write.place }
     }
   }
 }
