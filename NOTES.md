@@ -36,7 +36,7 @@ reported since hasn't taken it back.
 17. No reading stands for more than the interval that was in force when it was recorded.
 18. A log that's given the pour never credits time before it. Above its base, the period from the pour
     to its latest reading is as exact as all time, and never takes a target back.
-19. README.md's logger never counts an earlier pour, and never hides a failed read.
+19. README.md's logger never counts an earlier pour, and never hides a failed read or write.
 20. Of two sound saves whose last readings tie, I never get the longer interval.
 
 ## Other rules

@@ -179,7 +179,11 @@ fn run_logger() {
 
     // After a write that failed, the other place has the only sound save, so it's left alone.
     log.save(edit buffer)
-    if Device.write(place, buffer) { place = place.other() }
+    if Device.write(place, buffer) {
+      place = place.other()
+    } else {
+      Log.line("couldn't write the {place} place")
+    }
   }
 }
 ```
@@ -192,6 +196,9 @@ fn run_logger() {
 - **Have your device say when a read fails,** since no bytes count as blank. The logger then goes on
   if the other place has a sound save of this pour. Its next save replaces whatever it couldn't read,
   which may have been later. Otherwise it stops without writing, until a start that can read more.
+- **After a failed write, nothing more is saved until that place works again.** The logger tries it
+  after each reading, and reports each failure. Until then, a restart loses every reading since the
+  last good save.
 - **A careful forgery can't be detected.** The checks are for accidents, and anyone can make them
   come out right. A forged log can't cause a panic, but its answers mean nothing.
 - **Readings after the last save are lost,** and their time is like any other outage. So a restored
@@ -362,7 +369,7 @@ that save.
   apart from their earnings. Each is proved to merge by the same rule, which doesn't use the base.
 - That a setting which is left out means no base, no pour, or any temperature.
 - That the logger above loses only the readings whose saves were torn or couldn't be read, never
-  counts an earlier pour, and reports every failed read (tests/logger.tests).
+  counts an earlier pour, and reports every failed read and write (tests/logger.tests).
 - The failures' messages.
 
 The proofs' own definitions could be wrong, so the tests also compare the package with a plain

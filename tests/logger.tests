@@ -56,7 +56,11 @@ fn run_logger() {
 
     // After a write that failed, the other place has the only sound save, so it's left alone.
     log.save(edit buffer)
-    if Device.write(place, buffer) { place = place.other() }
+    if Device.write(place, buffer) {
+      place = place.other()
+    } else {
+      Log.line("couldn't write the {place} place")
+    }
   }
 }
 
