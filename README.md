@@ -376,5 +376,5 @@ The proofs' own definitions could be wrong, so the tests also compare the packag
 version that keeps every reading (tests/model.tests), with up to 152 spans. test/long_run.stet runs
 ten years of readings through up to 65,536 spans, and then checks 300 mergers against a full search.
 It runs the ten years again with a range, a base and a faulty sensor. Both also run logs whose
-interval changes, and logs that are saved and restored along the way. tests/saving.tests has a save
-of each version, as Python made it from the layout.
+interval changes, logs that are given the pour, and logs that are saved and restored along the way.
+tests/saving.tests has a save of each version, as Python made it from the layout.

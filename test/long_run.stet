@@ -1,7 +1,9 @@
 // Runs ten years of readings, at one a minute and with outages, through logs of several sizes. Each
 // is checked against totals that are kept here as the readings go by, and then its next mergers
 // are.
-import curelog { CuringLog, Degrees, OutOfRange, Period, SensorRange, all_time, save_size }
+import curelog {
+  CuringLog, Degrees, OutOfRange, Period, SensorRange, all_time, save_size, save_starts_before,
+}
 import random
 
 const minutes = 10 * 365 * 24 * 60
@@ -50,8 +52,8 @@ fn saved(log: CuringLog) -> List<u8> {
   bytes
 }
 
-// The same weather through a log with both settings, and a sensor that now and then reads 999.9. A
-// second log has the same readings, and is saved and restored during each outage.
+// The same weather through a log with a range and a base, and a sensor that now and then reads
+// 999.9. A second log has the same readings, and is saved and restored during each outage.
 fn check_settings(capacity: curelog.Capacity) {
   range = SensorRange { lowest: -40, highest: 90 }
   var log = CuringLog(capacity, 60, range, base: Degrees.units(base)), rng = random.new(capacity)
@@ -79,7 +81,7 @@ fn check_settings(capacity: curelog.Capacity) {
     panic("the degree-hours above the log's base aren't exact")
   }
 
-  Console.print("{capacity} spans, with both settings: {bounds.lower} to {bounds.upper}")
+  Console.print("{capacity} spans, with a range and a base: {bounds.lower} to {bounds.upper}")
 }
 
 // A logger that reads each minute for a day, each hour for the next, and so on. It misses some
@@ -107,6 +109,31 @@ fn check_pace(capacity: curelog.Capacity) {
   }
 
   Console.print("{capacity} spans, at a changing pace: {bounds.lower} to {bounds.upper}")
+}
+
+// A logger whose first reading is a second after the pour, and that's restarted just before it.
+fn check_pour(capacity: curelog.Capacity) {
+  pour = 59
+  var log = CuringLog(capacity, 60, base: Degrees.units(base), pour: pour)
+  log = CuringLog.restore(saved(log))
+  var rng = random.new(capacity), warmth = 0
+  for minute in 1..=minutes {
+    hundredths = if minute == 1 { 30_00 } else { rng.below(2 * base) }
+    log.record(minute * 60, Degrees.units(hundredths))
+    warmth += max(0, hundredths - base) * if minute == 1 { 1 } else { 60 }
+  }
+
+  bounds = log.degree_hours(Period { from: pour, to: minutes * 60 }, Degrees.units(base))
+  if bounds.lower.units != warmth / 3600 or bounds.upper.units != warmth.ceil_div(3600) {
+    panic("the degree-hours from the pour aren't exact")
+  }
+
+  bytes = saved(log)
+  if save_starts_before(bytes, pour) or not save_starts_before(bytes, pour + 1) {
+    panic("the save doesn't start at the pour")
+  }
+
+  Console.print("{capacity} spans, from the pour: {bounds.lower} to {bounds.upper}")
 }
 
 // What a merger's loss depends on.
@@ -160,5 +187,6 @@ fn main() {
     check(capacity)
     check_settings(capacity)
     check_pace(capacity)
+    check_pour(capacity)
   }
 }
