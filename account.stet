@@ -5,7 +5,7 @@ import ./merging { is_fitted, is_in_order, merges }
 import ./runs { adding_divides, divides, holds, merging_divides, spans_are_drawn_from }
 import ./span {
   Span, bounds_are_within_doubt, earnings_tighten, lone_is_exact, merger_agrees, merger_is_possible,
-  merger_widens, untouched_has_none,
+  merger_widens,
 }
 import ./units { Interval, Period, Reading, SensorRange, Temperature, time_limit }
 
@@ -299,8 +299,7 @@ internal proof fn untouched_add_nothing(
   require every span in spans { period.to <= span.start and span.agrees_with(log_base) }
   claim total_most(spans, period, base, log_base) == 0
 
-  if spans.last() is some(last) {
-    untouched_has_none(last, period, base, log_base)
+  if spans.size > 0 {
     untouched_add_nothing(spans[..spans.size - 1], period, base, log_base)
   }
 }
