@@ -188,8 +188,9 @@ fn run_logger() {
 }
 ```
 
-- **The clock must carry on across a restart.** If it starts again from zero, every reading is
-  refused as out of order until it passes the last one that was saved.
+- **The clock must carry on across a restart, and from one pour to the next.** If it starts again from
+  zero, every reading is refused as out of order until it passes the last one that was saved, and an
+  old pour's save can't be told from the new one's.
 - **For a new pour, give the device its time and restart the logger.** Nothing needs blanking. A save
   that has any time from before the pour is reported and isn't carried on, even if it's of the same
   concrete, as when the pour's time is corrected or the log was set up without it.
