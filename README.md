@@ -348,7 +348,7 @@ that save.
   that stops rising, or is zero, so a target may never be reported. In test/long_run.stet, 64 spans
   give 0 to 69,635 where the truth is 20,805. Give the base at setup, or allow several spans for
   each day that you expect.
-- **What a reading stands for, and what a merger loses, are choices** (NOTES.md). The proofs show
+- **What a reading stands for, and what a merger loses (NOTES.md), are choices.** The proofs show
   that the code follows them, and not that they're the best ones.
 - **A number beyond its type's range, or a backward period or sensor's range, panics** in your code,
   before the call begins. That includes a reading beyond ±1000, whatever the sensor's range. So

@@ -90,7 +90,7 @@ internal spec fn Span.doubt(
   range * min(seconds, @recorded) + misplaced * max(0, @low.units - base.units)
 }
 
-// The limits that NOTES.md puts on a span's bounds above the log's base. Both are its earnings if
+// The limits that README.md puts on a span's bounds above the log's base. Both are its earnings if
 // it's wholly inside the period.
 
 internal spec fn Span.surely_earned(self, period: Period, base: Temperature) -> Int {
