@@ -1,13 +1,4 @@
-// A log with an interval of an hour, and a reading at the end of each hour that has one.
-fn hourly(
-  capacity: Capacity,
-  temperatures: [Temperature?],
-  base: Temperature? = none,
-) -> CuringLog {
-  var log = CuringLog(capacity, 3600, base: base)
-  for hour, temperature in temperatures { log.record((hour + 1) * 3600, temperature else continue) }
-  log
-}
+import ./tests/helpers { exactly, hourly, poured_at, probe }
 
 fn CuringLog.hours(self) -> List<(Int, Int)> {
   @spans().map(each => (each.start / 3600, each.end / 3600))
@@ -63,8 +54,6 @@ test "a repeated or earlier reading is refused, and changes nothing" {
 }
 
 fn between_hours(from: Int, to: Int) -> Period { Period { from: from * 3600, to: to * 3600 } }
-
-fn exactly(amount: DegreeHours) -> Bounds { Bounds { lower: amount, upper: amount } }
 
 test "degree-hours are exact until something is merged" {
   log = hourly(4, [20, 5, none, 30.5])
@@ -170,8 +159,6 @@ test "a period from outside is checked" {
   expect Period.of(6, 5) is none
   expect Period.of(0, (1 << 40) + 1) is none and Period.of(Int.min_value(), 0) is none
 }
-
-const probe = SensorRange { lowest: -40, highest: 90 }
 
 test "a reading outside the sensor's range is refused, and earns nothing" {
   var log = CuringLog(4, 3600, range: probe)
@@ -362,11 +349,6 @@ test "a change outlasts a refused reading, and the longest interval counts no se
   expect log.record(1200, 999.9) fails OutOfRange { .. }
   log.record(all_time.to, 20)
   expect log.spans().map(each => (each.start, each.end)) == [(0, 600), (600, all_time.to)]
-}
-
-// An hourly log with a base of 10, for concrete that was poured at this time.
-fn poured_at(pour: Time, capacity: Capacity = 48) -> CuringLog {
-  CuringLog(capacity, 3600, base: 10, pour: pour)
 }
 
 test "the first reading stands for no time before the pour" {

@@ -1,10 +1,9 @@
 // Runs ten years of readings, at one a minute and with outages, through logs of several sizes. Each
 // is checked against totals that are kept here as the readings go by, and then its next mergers
 // are.
-import curelog {
-  CuringLog, Degrees, OutOfRange, Period, SensorRange, all_time, save_size, save_starts_before,
-}
+import curelog { CuringLog, Degrees, OutOfRange, Period, SensorRange, all_time, save_starts_before }
 import random
+import /tests/helpers { restored, saved }
 
 const minutes = 10 * 365 * 24 * 60
 const base = 10_00
@@ -41,15 +40,9 @@ fn check(capacity: curelog.Capacity) {
     "{capacity} spans: {bounds.lower} <= {Degrees.units(warmth / 3600)} <= {bounds.upper}"
   )
 
-  var restored = CuringLog.restore(saved(log))
+  var restarted = restored(log)
   check_mergers(edit log, edit rng)
-  check_mergers(edit restored, edit rng)
-}
-
-fn saved(log: CuringLog) -> List<u8> {
-  var bytes = List.filled(save_size(log.capacity()), u8(0))
-  log.save(edit bytes)
-  bytes
+  check_mergers(edit restarted, edit rng)
 }
 
 // The same weather through a log with a range and a base, and a sensor that now and then reads
@@ -60,7 +53,7 @@ fn check_settings(capacity: curelog.Capacity) {
   var restarted = CuringLog(capacity, 60, range, base: Degrees.units(base))
   var faults = 0, refused = 0, warmth = 0
   for minute in 1..=minutes {
-    if minute % 100_000 == 1 { restarted = CuringLog.restore(saved(restarted)) }
+    if minute % 100_000 == 1 { restarted = restored(restarted) }
     if minute % 100_000 < 700 { continue }
     var hundredths = 2 * (minute % 1440 - 720).abs() + rng.below(30)
     if rng.below(1000) == 0 {
@@ -92,7 +85,7 @@ fn check_pace(capacity: curelog.Capacity) {
   for day in 0..minutes / 1440 {
     interval = if day % 2 == 0 { 60 } else { 3600 }
     log.set_interval(interval)
-    if day % 99 == 0 { log = CuringLog.restore(saved(log)) }
+    if day % 99 == 0 { log = restored(log) }
     for reading in 1..=86_400 / interval {
       if rng.below(100) == 0 { continue }
       hundredths = rng.below(2 * base)
@@ -115,7 +108,7 @@ fn check_pace(capacity: curelog.Capacity) {
 fn check_pour(capacity: curelog.Capacity) {
   pour = 59
   var log = CuringLog(capacity, 60, base: Degrees.units(base), pour: pour)
-  log = CuringLog.restore(saved(log))
+  log = restored(log)
   var rng = random.new(capacity), warmth = 0
   for minute in 1..=minutes {
     hundredths = if minute == 1 { 30_00 } else { rng.below(2 * base) }

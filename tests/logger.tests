@@ -1,10 +1,10 @@
 // README.md's logger, on a device whose battery keeps going flat.
 
 import curelog {
-  Bounds, CuringLog, DegreeHours, Place, RestoreError, Temperature, Time, all_time, save_size,
-  save_starts_before,
+  Bounds, CuringLog, Place, Temperature, Time, all_time, save_size, save_starts_before,
 }
 import system { FakeLog }
+import ./helpers { exactly }
 
 port Device {
   pour() -> Time
@@ -143,8 +143,6 @@ fn after_ten_days() -> FakeDevice {
 fn FakeDevice.restored_bounds(self) -> Bounds {
   CuringLog.restore_latest(@places[0], @places[1]).0.degree_hours(all_time, 10)
 }
-
-fn exactly(amount: DegreeHours) -> Bounds { Bounds { lower: amount, upper: amount } }
 
 test "a new pour doesn't get the old one's warmth, whether or not a place was blanked" {
   var device = after_ten_days()

@@ -2,9 +2,10 @@
 
 import curelog {
   CuringLog, DegreeHours, Degrees, Interval, OutOfOrder, OutOfRange, Period, SensorRange,
-  Temperature, Time, all_time, save_size,
+  Temperature, Time, all_time,
 }
 import random
+import ./helpers { restored, saved }
 
 // Temperatures here are in hundredths of a degree.
 data Sample { start: Int, end: Int, temperature: Int }
@@ -56,16 +57,6 @@ fn summaries(log: CuringLog) -> List<Summary> {
     high: span.high.units,
     sum: span.sum,
   })
-}
-
-fn saved(log: CuringLog) -> List<u8> {
-  var bytes = List.filled(save_size(log.capacity()), u8(0))
-  log.save(edit bytes) catch _ { panic("there's room") }
-  bytes
-}
-
-fn restored(log: CuringLog) -> CuringLog {
-  CuringLog.restore(saved(log)) catch _ { panic("the save is sound") }
 }
 
 fn pick_interval(edit rng: random.Rng) -> Interval { [1, 7, 600, 3600][rng.below(4)] }

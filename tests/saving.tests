@@ -3,25 +3,10 @@
 import codec
 import crc
 import curelog {
-  Bounds, BufferTooSmall, Capacity, CuringLog, DegreeHours, OutOfOrder, OutOfRange, Period, Place,
-  RestoreError, SensorRange, Temperature, Time, all_time, save_size, save_starts_before,
+  Bounds, BufferTooSmall, CuringLog, OutOfOrder, OutOfRange, Period, Place, RestoreError,
+  Temperature, Time, all_time, save_size, save_starts_before,
 }
-
-const hour = 3600
-const probe = SensorRange { lowest: -40, highest: 90 }
-
-// A log with a reading at the end of each hour, from hour 1.
-fn hourly(capacity: Capacity, temperatures: [Temperature], base: Temperature? = none) -> CuringLog {
-  var log = CuringLog(capacity, hour, base: base)
-  for i, temperature in temperatures { log.record((i + 1) * hour, temperature) }
-  log
-}
-
-fn saved(log: CuringLog) -> List<u8> {
-  var bytes = List.filled(save_size(log.capacity()), u8(0))
-  log.save(edit bytes)
-  bytes
-}
+import ./helpers { exactly, hour, hourly, poured_at, probe, restored, saved }
 
 fn with_both_settings() -> CuringLog {
   var log = CuringLog(1, hour, probe, base: 10)
@@ -72,7 +57,7 @@ test "a buffer that's too small is refused, and is left as it was" {
 }
 
 test "a save keeps nothing that the buffer held, and leaves the spare bytes alone" {
-  log = hourly(2, List.filled(each(0..=3), Temperature(20)))
+  log = hourly(2, List.filled(each(0..=3), some(Temperature(20))))
   var buffer = List.filled(save_size(2) + 100, u8(7))
   log.save(edit buffer)
   expect buffer == saved(log) + List.filled(100, u8(7))
@@ -82,10 +67,6 @@ test "the spans are saved oldest first, wherever they're stored" {
   bytes = saved(hourly(3, [10, 11, 20, 30]))
   expect [0, 1, 2].map(i => bytes.le_i64(80 + 64 * i) else -1) == [0, 2 * hour, 3 * hour]
 }
-
-fn restored(log: CuringLog) -> CuringLog { CuringLog.restore(saved(log)) }
-
-fn exactly(amount: DegreeHours) -> Bounds { Bounds { lower: amount, upper: amount } }
 
 test "a restored log goes on as one that was never saved" {
   var never_saved = hourly(3, [18.5, 24, 31, 32])
@@ -148,15 +129,13 @@ test "so it does after the interval is shortened, whether or not its spans have 
 }
 
 test "an interval that no reading was taken at leaves no trace in a save" {
-  temperatures = List.filled(each(0, 3), Temperature(20))
+  temperatures = List.filled(each(0, 3), some(Temperature(20)))
   var log = hourly(2, temperatures)
   log.set_interval(each(1, hour, 1 << 41))
   log = restored(log)
   log.set_interval(hour)
   expect saved(log) == saved(hourly(2, temperatures))
 }
-
-fn poured_at(pour: Time) -> CuringLog { CuringLog(48, hour, base: 10, pour: pour) }
 
 test "a pour survives a save that's made before the first reading" {
   var log = restored(poured_at(1000)), late = restored(poured_at(1000))
@@ -422,7 +401,9 @@ test "a forged save is refused, or gives a log that works and saves the same byt
   }
 }
 
-fn steady(hours: Size) -> CuringLog { hourly(4, List.filled(hours, Temperature(30)), base: 10) }
+fn steady(hours: Size) -> CuringLog {
+  hourly(4, List.filled(hours, some(Temperature(30))), base: 10)
+}
 
 fn place_taken(first: [u8], second: [u8]) -> Place { CuringLog.restore_latest(first, second).1 }
 
