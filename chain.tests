@@ -10,7 +10,7 @@ fn Chain.backward(self) -> List<Slot> {
   slots
 }
 
-test "a slot moves to the end from anywhere, in both directions" {
+test "a slot moves to the end of the chain from anywhere, and the links agree both ways" {
   var chain = Chain.new(5)
   for _ in 0..4 { chain.grow() }
   moved = Slot(each(1..=3))

@@ -62,7 +62,7 @@ test "degree-hours are exact until something is merged" {
   expect log.degree_hours(Period { from: 1800, to: 12_600 }, 10) == exactly(15.25)
 }
 
-test "a merged span gives a range" {
+test "a merged span gives a range of degree-hours" {
   log = hourly(1, [10, 20, 30])
   expect log.degree_hours(all_time, 0) == exactly(60)
   expect log.degree_hours(all_time, 20) == Bounds { lower: 0, upper: 15 }
@@ -173,7 +173,7 @@ test "a reading outside the sensor's range is refused, and earns nothing" {
     == "a reading of 999.90 at 1 is outside the sensor's range"
 }
 
-test "both ends of the range are believed, even at the time of a refused reading" {
+test "both ends of the sensor's range are believed, even at the time of a refused reading" {
   var log = CuringLog(4, 3600, range: probe)
   expect log.record(3600, 90.01) fails OutOfRange { at: 3600, temperature: 90.01 }
   log.record(3600, 90)
@@ -194,7 +194,7 @@ test "the reading after a refused one stands for the time since the last that wa
   expect log.spans().map(each => (each.start, each.end)) == [(0, 600), (600, 1200)]
 }
 
-test "a range may be one temperature" {
+test "a sensor's range may be one temperature" {
   var log = CuringLog(4, 3600, range: SensorRange { lowest: 20, highest: 20 })
   expect log.record(3600, each(19.99, 20.01)) fails OutOfRange { .. }
   expect log.record(3600, 20) succeeds
@@ -204,7 +204,7 @@ test "a log without a range believes any temperature" {
   expect hourly(2, [-1000, 1000]).envelope(all_time) == Envelope { low: -1000, high: 1000 }
 }
 
-test "a range from outside is checked" {
+test "a sensor's range from outside is checked" {
   expect SensorRange.of(-40, 90) == probe
   expect SensorRange.of(5, 5) == SensorRange { lowest: 5, highest: 5 }
   expect SensorRange.of(-1000, 1000) == SensorRange { lowest: -1000, highest: 1000 }
@@ -298,7 +298,7 @@ test "after the interval is lengthened, a reading stands for more" {
   expect unchanged.degree_hours(all_time, 10) == Bounds { lower: 13.33, upper: 13.34 }
 }
 
-test "after it's shortened, a missed reading is a gap" {
+test "after the interval is shortened, a missed reading is a gap" {
   var log = warm_at(3600, [3600, 7200])
   log.set_interval(600)
   for at in [7800, 10_800] { log.record(at, 30) }
@@ -314,7 +314,7 @@ test "a change of interval neither fills an earlier gap nor cuts an earlier read
   expect log.degree_hours(Period { from: 600, to: 3000 }, 10) == exactly(0)
 }
 
-test "of several changes the last is in force, even for the first reading" {
+test "of several changes of interval the last is in force, even for the first reading" {
   var log = warm_at(600, [])
   log.set_interval(60)
   log.set_interval(3600)
@@ -323,7 +323,7 @@ test "of several changes the last is in force, even for the first reading" {
   expect log.degree_hours(all_time, 10) == exactly(20)
 }
 
-test "an outage after a change earns only the new interval" {
+test "an outage after a change of interval earns only the new interval" {
   var log = warm_at(600, [600])
   log.set_interval(3600)
   log.record(36_000, 30)
@@ -331,7 +331,7 @@ test "an outage after a change earns only the new interval" {
   expect log.degree_hours(Period { from: 600, to: 32_400 }, 10) == exactly(0)
 }
 
-test "one span can hold readings from both sides of a change" {
+test "one span can hold readings from both sides of a change of interval" {
   var log = warm_at(600, [600], capacity: 1)
   log.set_interval(3600)
   log.record(4200, -10)
@@ -342,7 +342,7 @@ test "one span can hold readings from both sides of a change" {
   expect log.degree_hours(all_time, 10) == Bounds { lower: 23.33, upper: 23.34 }
 }
 
-test "a change outlasts a refused reading, and the longest interval counts no second twice" {
+test "a new interval outlasts a refused reading, and the longest counts no second twice" {
   var log = CuringLog(4, 600, range: probe)
   log.record(600, 20)
   log.set_interval(1 << 41)
@@ -360,7 +360,7 @@ test "the first reading stands for no time before the pour" {
   expect log.degree_hours(all_time, 10) == Bounds { lower: 20.33, upper: 20.34 }
 }
 
-test "with no pour, it stands for a whole interval" {
+test "with no pour, the first reading stands for a whole interval" {
   expect warm_at(3600, [60], capacity: 48).degree_hours(all_time, 10) == exactly(20)
   expect warm_at(3600, [60, 3660], capacity: 48).degree_hours(all_time, 10) == exactly(40)
 }

@@ -4,7 +4,7 @@ test "a new heap offers no merger" {
   expect MergeHeap.new(each(1, 2, 7)).best().loss == Int.max_value()
 }
 
-test "the least loss is best, and then the oldest" {
+test "the best offer is the one that loses the least, and then the oldest" {
   var heap = MergeHeap.new(4)
   heap.put(Offer { loss: 5, start: 30, slot: 0 })
   heap.put(Offer { loss: 9, start: 10, slot: 1 })
@@ -16,7 +16,7 @@ test "the least loss is best, and then the oldest" {
   expect heap.best().slot == 1
 }
 
-test "it agrees with a search of every slot's latest offer" (seed: u32) {
+test "the heap agrees with a search of every slot's latest offer" (seed: u32) {
   var rng = random.new(seed)
   size = 1 + rng.below(40)
   var heap = MergeHeap.new(size), latest = List.filled_by(size, slot => no_offer(Slot(slot)))

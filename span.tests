@@ -98,7 +98,7 @@ fn span_of(history: History, base: Temperature? = none) -> Span? {
   span
 }
 
-test "the bounds hold for every short history" {
+test "a span's bounds hold for every short history" {
   (from, to) = each((0, 5), (0, 2), (1, 4), (2, 3), (3, 5))
   base = each(-1..=3)
   for history in every_history() {
@@ -109,7 +109,7 @@ test "the bounds hold for every short history" {
   }
 }
 
-test "so they do above the log's base, where they're no looser, and exact for the whole span" {
+test "above the log's base, a span's bounds hold, are no looser, and are exact for all of it" {
   (from, to) = each((0, 5), (0, 2), (1, 4), (2, 3), (3, 5))
   base = Degrees.units(each(-1..=3))
   for history in every_history() {

@@ -67,7 +67,7 @@ fn run_logger() {
 const readme: [u8] = embed "../README.md"
 const this_file: [u8] = embed "logger.tests"
 
-test "the logger here is the one in README.md" {
+test "the tested logger is the one in README.md" {
   example = readme.cut_bytes("port Device").1 else panic("README.md has a logger")
   expect this_file.contains(example.cut_bytes("```").0)
 }
@@ -158,7 +158,7 @@ test "a new pour doesn't get the old one's warmth, whether or not a place was bl
   expect device.restored_bounds() == exactly(40)
 }
 
-test "nor does one that's poured a second after the old log starts" {
+test "a pour that's a second after the old log starts doesn't get that log's warmth" {
   var device = after_ten_days()
   device.poured_at = 1
   expect run_hours(edit device, 241, 241) == [
@@ -188,7 +188,7 @@ test "if both reads fail, the logger reports them and writes nothing" {
   expect said == ["couldn't read the first place", "couldn't read the second place", stopped]
 }
 
-test "so it does if one fails, and the other place is blank or damaged" {
+test "if one read fails and the other place is blank or damaged, the logger reports it and stops" {
   place = each(Place.all)
   var device = FakeDevice { ..after_ten_days(), unreadable: [place], writes: [] }
   device.places[Int(place.other())].fill(each(255, 7))
@@ -197,7 +197,7 @@ test "so it does if one fails, and the other place is blank or damaged" {
   expect said == ["couldn't read the {place} place", stopped]
 }
 
-test "if one fails and the other has this pour's save, it reports the failure and carries on" {
+test "if one read fails and the other has this pour's save, the logger reports it and goes on" {
   var device = FakeDevice { ..after_ten_days(), unreadable: [:second] }
   expect run_hours(edit device, 241, 241) == ["couldn't read the second place"]
   expect device.restored_bounds() == exactly(4800)

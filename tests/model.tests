@@ -114,7 +114,7 @@ test "after each reading, the spans are those of the plain version" (seed: u32) 
   })
 }
 
-test "so they are with a heap of up to eight levels" (seed: u32) {
+test "with a heap of up to eight levels, the spans are those of the plain version" (seed: u32) {
   var rng = random.new(seed)
   capacity = 13 + rng.below(140)
   run_with(edit rng, capacity, readings: 2 * capacity, (log, plain) => {
@@ -124,7 +124,7 @@ test "so they are with a heap of up to eight levels" (seed: u32) {
 
 type FewSpans = Int where 1 <= it <= 4
 
-test "so they are for any times and temperatures, in order or not" (
+test "a log is the plain version for any times and temperatures, in order or not" (
   capacity: FewSpans,
   interval: Interval,
   readings: List<(Time, Temperature)>,
@@ -204,7 +204,7 @@ test "a log that's restored along the way is the plain version, and saves the sa
 
 type Step = read(wait: Interval, temperature: Temperature) | change(Interval) | restart
 
-test "so is one whose interval changes, at any time and to any length" (
+test "a log is the plain version, whenever its interval changes and to whatever length" (
   capacity: FewSpans,
   interval: Interval,
   base: Temperature?,
@@ -234,7 +234,7 @@ test "so is one whose interval changes, at any time and to any length" (
   }
 }
 
-test "so is one that's given the pour, and the period from the pour is exact" (
+test "a log that's given the pour is the plain version, and is exact from the pour" (
   capacity: FewSpans,
   interval: Interval,
   base: Temperature,

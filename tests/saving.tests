@@ -88,14 +88,14 @@ test "a restored log has its settings, and the time of its last reading" {
   expect log.degree_hours(all_time, 0) == Bounds { lower: 40, upper: 60 }
 }
 
-test "a version 2 save is restored, though its span is slower than its interval" {
+test "a version 2 save is restored, though its span doesn't fit its interval" {
   bytes = codec.from_hex(version_2.replace(" ", "")) else panic("it's hex")
   log = CuringLog.restore(bytes)
   expect log.interval == 600 and log.spans().list() == with_both_settings().spans().list()
   expect saved(log) == bytes
 }
 
-test "a log whose interval was shortened is saved as version 2 for as long as a span is slower" {
+test "a log is saved as version 2 for as long as a span doesn't fit its shortened interval" {
   var log = with_both_settings()
   log.set_interval(600)
   expect codec.hex(saved(log)) == version_2.replace(" ", "")
@@ -114,7 +114,7 @@ test "a restored log has the interval that was in force when it was saved" {
   expect log.degree_hours(all_time, 10) == exactly(30)
 }
 
-test "so it does after the interval is shortened, whether or not its spans have merged" {
+test "a restored log keeps a shortened interval, whether or not its spans have merged" {
   var before = hourly(each(1, 8), [30, 30], base: 10)
   before.set_interval(600)
 
@@ -148,7 +148,7 @@ test "a pour survives a save that's made before the first reading" {
   expect late.degree_hours(all_time, 10) == exactly(20)
 }
 
-test "such a save is version 3, and those after the first reading are as they'd be with no pour" {
+test "a log with a pour is saved as version 3 until its first reading, and then as one without" {
   var log = CuringLog(1, hour, probe, base: 10, pour: -1000)
   expect codec.hex(saved(log)) == version_3.replace(" ", "")
   log.record(1 * hour, 30)
@@ -285,7 +285,7 @@ test "a save whose spans overlap or are out of order is damaged, though its chec
   expect is_refused(log, [(in_span(2, :start), 2 * hour - 1)])
 }
 
-test "so is one with an unknown version, or a setting or a count that can't be" {
+test "a save with an unknown version, or a setting or a count that can't be, is damaged" {
   log = CuringLog(2, hour, probe)
   change = each(
     (in_header(:mark), 0x04_47_4f_4c_45_52_55_43),
@@ -310,7 +310,7 @@ test "so is one with an unknown version, or a setting or a count that can't be" 
   expect is_refused(log, [(in_header(:has_base), 1), (in_header(:base), 1000_01)])
 }
 
-test "so is one whose spans outnumber its capacity, even if they're all there" {
+test "a save whose spans outnumber its capacity is damaged, even if they're all there" {
   var bytes = saved(hourly(3, [10, 20, 30]))
   bytes.store_le64(in_header(:capacity), 2)
   bytes.store_le64(64, crc.crc32(0, bytes[80..save_size(each(2, 3))]))
@@ -323,12 +323,12 @@ fn is_limit(log: CuringLog, at: Int, limit: Int, step: Int) -> Bool {
   not is_refused(log, [(at, limit)]) and is_refused(log, [(at, limit + step)])
 }
 
-test "so is one whose spans leave its sensor's range" {
+test "a save whose spans leave its sensor's range is damaged" {
   expect is_limit(hourly(1, [30, -10]), in_header(:lowest), -10_00, step: 1)
   expect is_limit(hourly(1, [30, -10]), in_header(:highest), 30_00, step: -1)
 }
 
-test "so is one with more recorded time than its readings can stand for" {
+test "a save with more recorded time than its readings can stand for is damaged" {
   log = hourly(1, [30, -10, 30])
   expect is_limit(log, in_header(:interval), hour, step: -1)
   expect is_limit(log, in_span(0, :readings), 3, step: -1)
@@ -343,7 +343,7 @@ test "so is one with more recorded time than its readings can stand for" {
   ])
 }
 
-test "so is one of any version but 2 with a slower span, or of version 2 without one" {
+test "a save is damaged unless it's version 1 and its spans fit the interval, or 2 and they don't" {
   log = hourly(3, [10, 20, 30])
   version = each(0..=3)
   mark = (in_header(:mark), 0x47_4f_4c_45_52_55_43 + (version << 56))
@@ -351,20 +351,20 @@ test "so is one of any version but 2 with a slower span, or of version 2 without
   expect is_refused(log, [mark, (in_header(:interval), hour - 1)]) == (version != 2)
 }
 
-test "so is one of version 3 with a pour that can't be, or with anything after its header" {
+test "a version 3 save with a pour that can't be, or with anything after its header, is damaged" {
   expect is_limit(poured_at(0), in_header(:count), all_time.from + 1, step: -1)
   expect is_limit(poured_at(0), in_header(:count), all_time.to, step: 1)
   expect is_refused(poured_at(1), [(in_span(each(0, 47), :end), 1)])
 }
 
-test "so is one with a sum that its low and high rule out" {
+test "a save with a sum that its span's low and high rule out is damaged" {
   log = hourly(1, [30, -10])
   expect is_limit(log, in_span(0, :sum), 30_00 - 10_00 * (2 * hour - 1), step: -1)
   expect is_limit(log, in_span(0, :sum), 30_00 * (2 * hour - 1) - 10_00, step: 1)
   expect is_refused(log, [(in_span(0, :sum), each(Int.min_value(), Int.max_value()))])
 }
 
-test "so is one with earnings that its low and high rule out" {
+test "a save with earnings that their span's low and high rule out is damaged" {
   at = in_span(0, :earned)
 
   // It earns the most if it's all at the low or the high, and the least if each lasts a second.
@@ -421,7 +421,7 @@ test "a save that stops part-way leaves the one in the other place" {
   }
 }
 
-test "the later last reading wins, and the first place on a tie" {
+test "of two saves with one interval, the later last reading wins, and otherwise the first place" {
   expect place_taken(saved(steady(3)), saved(steady(2))) == :first
   expect place_taken(saved(steady(2)), saved(steady(3))) == :second
   expect place_taken(saved(steady(3)), saved(steady(3))) == :first
@@ -429,7 +429,7 @@ test "the later last reading wins, and the first place on a tie" {
   expect Place.first.other() == :second and Place.second.other() == :first
 }
 
-test "a later last reading wins, whatever the number of readings and the settings" {
+test "the save with the later last reading wins, whatever its settings and number of readings" {
   var sparse = CuringLog(1, 60)
   sparse.record(9 * hour, 20)
   (log, place) = CuringLog.restore_latest(saved(steady(8)), saved(sparse))
@@ -451,7 +451,7 @@ test "a change to a shorter interval is restored from either place, so an outage
   expect place_taken(first, first) == :first
 }
 
-test "a change to a longer one is lost until there's been another reading" {
+test "of two saves, a change to a longer interval is lost until there's been another reading" {
   var changed = steady(3)
   changed.set_interval(2 * hour)
   expect place_taken(saved(steady(3)), saved(changed)) == :first
@@ -462,14 +462,14 @@ test "a change to a longer one is lost until there's been another reading" {
   expect place_taken(saved(changed), saved(steady(3))) == :first
 }
 
-test "a save with no readings is the earliest" {
+test "a save with no readings and no pour loses to any save that has a reading" {
   var early = CuringLog(4, hour)
   early.record(all_time.from + 1, 20)
   expect place_taken(saved(steady(0)), saved(early)) == :second
   expect place_taken(saved(early), saved(steady(0))) == :first
 }
 
-test "unless it has a pour, which counts as its last reading" {
+test "of two saves, one with no readings counts its pour as its last reading" {
   pour = each(3 * hour - 1, 3 * hour, 3 * hour + 1)
   (poured, read) = (saved(poured_at(pour)), saved(steady(3)))
   expect (place_taken(poured, read) == :first) == (pour >= 3 * hour)
@@ -504,7 +504,7 @@ test "a save starts where its oldest span does, or at its pour if it has no read
   expect not save_starts_before(saved(log), start) and save_starts_before(saved(log), start + 1)
 }
 
-test "one with neither starts before any pour, and bytes that aren't a save start before none" {
+test "a save with no readings or pour starts before any pour, and unsound bytes before none" {
   expect save_starts_before(saved(steady(0)), all_time.from + 1)
   expect not save_starts_before(saved(steady(3))[..each(0, 300)], all_time.to)
 }
