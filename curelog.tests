@@ -106,6 +106,12 @@ test "a target is reached only when the lower bound reaches it" {
   expect not log.has_reached(between_hours(1, 3), 0, 30.01)
 }
 
+test "a log with no readings has reached a target of zero or less, and no other" {
+  log = hourly(48, [], base: 10)
+  expect log.has_reached(all_time, 10, each(0, -5))
+  expect not log.has_reached(all_time, 10, 0.01)
+}
+
 test "a merger can take back a target that was reached" {
   var log = hourly(1, [30])
   expect log.has_reached(between_hours(0, 1), 10, 20)
@@ -121,6 +127,19 @@ test "the envelope is of the spans that the period touches" {
   expect log.envelope(all_time) == Envelope { low: -4, high: 30 }
   expect log.envelope(between_hours(1, 3)) == Envelope { low: 10, high: 11 }
   expect log.envelope(between_hours(2, 3)) is none
+}
+
+test "an outage has no envelope or upper bound until a merger takes it into a span" {
+  var apart = CuringLog(2, 3600, base: 10), merged = CuringLog(1, 3600, base: 10)
+  for at in [3600, 50_400] {
+    apart.record(at, 20)
+    merged.record(at, 20)
+  }
+
+  outage = Period { from: 3600, to: 46_800 }
+  expect apart.envelope(outage) is none and apart.degree_hours(outage, 10) == exactly(0)
+  expect merged.envelope(outage) == Envelope { low: 20, high: 20 }
+  expect merged.degree_hours(outage, 10) == Bounds { lower: 0, upper: 20 }
 }
 
 test "a reading counts for the time that it stands for, and not for the moment that it was taken" {

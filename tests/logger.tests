@@ -179,6 +179,23 @@ test "this pour's save is carried on, even if an earlier pour's has a later last
   expect device.restored_bounds() == exactly(40)
 }
 
+test "if both places are damaged, the logger says so once and begins a new log" {
+  var device = after_ten_days()
+  for edit place in device.places { place.fill(7) }
+  expect run_hours(edit device, 241, 241) == [`"the saved log is damaged", so a new one begins`]
+  expect device.restored_bounds() == exactly(20)
+}
+
+test "after a restart, the logger reports readings that it already has, and doesn't save them" {
+  var device = FakeDevice { ..after_ten_days(), writes: [] }
+  expect run_hours(edit device, 239, 241) == [
+    `"a reading at 860400 isn't later than the last one, at 864000"`,
+    `"a reading at 864000 isn't later than the last one, at 864000"`,
+  ]
+
+  expect device.writes.size == 1 and device.restored_bounds() == exactly(4820)
+}
+
 const stopped = "the log may be in a place that wasn't read, so the logger stops"
 
 test "if both reads fail, the logger reports them and writes nothing" {

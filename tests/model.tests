@@ -11,15 +11,35 @@ import ./helpers { restored, saved }
 data Sample { start: Int, end: Int, temperature: Int }
 
 // Each group is the readings of one span.
-type PlainLog { capacity: Int, interval: Int, pour: Int? = none, groups: List<List<Sample>> = [] }
+type PlainLog {
+  capacity: Int,
+  interval: Int,
+  range: SensorRange? = none,
+  pour: Int? = none,
+  groups: List<List<Sample>> = [],
+}
 
-fn PlainLog.record(edit self, at: Int, temperature: Int) {
-  var start = max(at - @interval, -(1 << 40))  // Nothing is earlier than the start of time.
-  if @pour is some(pour) { start = max(start, pour) }
-  if @groups.last() is some(group) { start = max(start, group[group.size - 1].end) }
+// When the last reading was taken. Until then it's the pour, or else the start of time.
+fn PlainLog.latest(self) -> Int {
+  group = @groups.last() else return @pour else -(1 << 40)
+  group[group.size - 1].end
+}
+
+type Outcome = taken | out_of_order | out_of_range
+
+fn PlainLog.record(edit self, at: Int, temperature: Int) -> Outcome {
+  if at <= @latest() { return :out_of_order }
+  if @range is some(range) and not range.lowest.units <= temperature <= range.highest.units {
+    return :out_of_range
+  }
+
+  start = max(at - @interval, @latest())
   @groups.push([Sample { start, end: at, temperature }])
-  if @groups.size <= @capacity { return }
+  if @groups.size > @capacity { @merge_a_pair() }
+  :taken
+}
 
+fn PlainLog.merge_a_pair(edit self) {
   losses = List.filled_by(@capacity, i => loss_in(@groups[i] + @groups[i + 1]))
   least = losses.min()
   first_least = losses.find_where(loss => loss == least) else panic("there's a pair")
@@ -84,7 +104,7 @@ fn run_with(edit rng: random.Rng, capacity: Int, readings: Int, check: fn(Curing
     temperature = rng.below(2 * spread + 1) - spread
     log.record(at, Degrees.units(temperature)) catch _ { panic("the readings are in order") }
     log_with_base.record(at, Degrees.units(temperature)) catch _ { panic("they're in order") }
-    plain.record(at, temperature)
+    expect plain.record(at, temperature) == :taken
     check(log, plain)
     check(log_with_base, plain)
 
@@ -124,151 +144,108 @@ test "with a heap of up to eight levels, the spans are those of the plain versio
 
 type FewSpans = Int where 1 <= it <= 4
 
-test "a log is the plain version for any times and temperatures, in order or not" (
-  capacity: FewSpans,
-  interval: Interval,
-  readings: List<(Time, Temperature)>,
-  is_sorted: Bool,
-) {
-  var log = CuringLog(capacity, interval), plain = PlainLog { capacity, interval }
-  var latest = all_time.from
-  for (at, temperature) in if is_sorted { readings.sorted_by(each => each.0) } else { readings } {
-    if at > latest {
-      log.record(at, temperature)
-      plain.record(at, temperature.units)
-      latest = at
-    } else {
-      expect log.record(at, temperature) fails OutOfOrder { .. }
-    }
-
-    expect summaries(log) == plain.groups.map(group => summary(group))
-  }
-}
-
-test "a log with a range is the plain version of the readings that are in it" (
+data Setup {
   capacity: FewSpans,
   interval: Interval,
   range: SensorRange,
-  readings: List<(Time, Temperature)>,
-  is_sorted: Bool,
-) {
-  var log = CuringLog(capacity, interval, range: range), plain = PlainLog { capacity, interval }
-  var latest = all_time.from
-  for (at, temperature) in if is_sorted { readings.sorted_by(each => each.0) } else { readings } {
-    if at <= latest {
-      expect log.record(at, temperature) fails OutOfOrder { .. }
-    } else if temperature < range.lowest or temperature > range.highest {
-      expect log.record(at, temperature) fails OutOfRange { .. }
-    } else {
-      log.record(at, temperature)
-      plain.record(at, temperature.units)
-      latest = at
-    }
+  base: Temperature,
+  pour: Time,
+}
 
-    expect summaries(log) == plain.groups.map(group => summary(group))
+// A log that's restored at each restart, one that never is, and the plain version of both.
+type Comparison { log: CuringLog, never_restored: CuringLog, plain: PlainLog }
+
+// The test is run with every combination of the optional settings.
+fn Comparison.new(setup: Setup) -> Comparison {
+  Setup { capacity, interval, .. } = setup
+  range = each(none, some(setup.range))
+  (base, pour) = (each(none, some(setup.base)), each(none, some(setup.pour)))
+  log = if range is some(believed) {
+    CuringLog(capacity, interval, believed, base, pour)
+  } else {
+    CuringLog(capacity, interval, base: base, pour: pour)
+  }
+
+  Comparison { log, never_restored: log, plain: PlainLog { capacity, interval, range, pour } }
+}
+
+fn outcome_of(edit log: CuringLog, at: Time, temperature: Temperature) -> Outcome {
+  log.record(at, temperature) catch problem {
+    return match problem {
+      OutOfOrder(_) => :out_of_order
+      OutOfRange(_) => :out_of_range
+    }
+  }
+
+  :taken
+}
+
+fn Comparison.record(edit self, at: Time, temperature: Temperature) {
+  expected = @plain.record(at, temperature.units)
+  expect outcome_of(edit @log, at, temperature) == expected
+  expect outcome_of(edit @never_restored, at, temperature) == expected
+  @expect_agreement()
+}
+
+fn Comparison.set_interval(edit self, interval: Interval) {
+  @log.set_interval(interval)
+  @never_restored.set_interval(interval)
+  @plain.interval = interval
+  @expect_agreement()
+}
+
+fn Comparison.restart(edit self) {
+  @log = restored(@log)
+  @expect_agreement()
+}
+
+fn Comparison.expect_agreement(edit self) {
+  latest = @plain.latest()
+  expect outcome_of(edit @log, latest, 20) == :out_of_order
+  expect @log.interval == @plain.interval
+  expect summaries(@log) == @plain.groups.map(group => summary(group))
+  expect saved(@log) == saved(@never_restored)
+
+  // Above the log's base, the time since the pour is exact, and so is all time.
+  base = @log.base else return
+  so_far = Period { from: @plain.pour else all_time.from, to: latest }
+  truth = warmth(@plain.during(so_far), base.units)
+  for period in [so_far, all_time] {
+    bounds = @log.degree_hours(period, base)
+    expect bounds.lower.units == truth / 3600 and bounds.upper.units == (truth + 3599) / 3600
   }
 }
 
-test "a log that's restored along the way is the plain version, and saves the same bytes" (
-  capacity: FewSpans,
-  interval: Interval,
-  range: SensorRange?,
-  base: Temperature?,
-  steps: List<(Time, Temperature, Bool)>,
+data TimedReading { at: Time, temperature: Temperature, is_after_restart: Bool }
+
+test "with any settings, a log is the plain version of any readings, in order or not" (
+  setup: Setup,
+  readings: List<TimedReading>,
   is_sorted: Bool,
 ) {
-  believed = range else SensorRange { lowest: -1000, highest: 1000 }
-  var log = CuringLog(capacity, interval, believed, base), plain = PlainLog { capacity, interval }
-  var never_restored = CuringLog(capacity, interval, believed, base), latest = all_time.from
-  for (at, temperature, restarts) in if is_sorted {
-    steps.sorted_by(each => each.0)
-  } else {
-    steps
-  } {
-    if restarts { log = restored(log) }
-    if at <= latest {
-      expect log.record(at, temperature) fails OutOfOrder { .. }
-    } else if temperature < believed.lowest or temperature > believed.highest {
-      expect log.record(at, temperature) fails OutOfRange { .. }
-    } else {
-      log.record(at, temperature)
-      never_restored.record(at, temperature)
-      plain.record(at, temperature.units)
-      latest = at
-    }
+  var logs = Comparison(setup)
 
-    expect summaries(log) == plain.groups.map(group => summary(group))
-    expect saved(log) == saved(never_restored)
+  // Drawn times are mostly out of order, so sorting them has many more taken.
+  for reading in if is_sorted { readings.sorted_by(each => each.at) } else { readings } {
+    if reading.is_after_restart { logs.restart() }
+    logs.record(reading.at, reading.temperature)
   }
 }
 
 type Step = read(wait: Interval, temperature: Temperature) | change(Interval) | restart
 
-test "a log is the plain version, whenever its interval changes and to whatever length" (
-  capacity: FewSpans,
-  interval: Interval,
-  base: Temperature?,
+test "with any settings, a log is the plain version through changes of interval and restarts" (
+  setup: Setup,
   steps: List<Step>,
 ) {
-  var log = CuringLog(capacity, interval, base: base), plain = PlainLog { capacity, interval }
-  var never_restored = CuringLog(capacity, interval, base: base), latest = all_time.from
+  var logs = Comparison(setup)
   for step in steps {
     match step {
       :read(wait, temperature) => {
-        latest = Time.of(latest + wait) else continue
-        log.record(latest, temperature)
-        never_restored.record(latest, temperature)
-        plain.record(latest, temperature.units)
+        logs.record(Time.of(logs.plain.latest() + wait) else continue, temperature)
       }
-      :change(next) => {
-        log.set_interval(next)
-        never_restored.set_interval(next)
-        plain.interval = next
-      }
-      :restart => log = restored(log)
-    }
-
-    expect log.interval == plain.interval
-    expect summaries(log) == plain.groups.map(group => summary(group))
-    expect saved(log) == saved(never_restored)
-  }
-}
-
-test "a log that's given the pour is the plain version, and is exact from the pour" (
-  capacity: FewSpans,
-  interval: Interval,
-  base: Temperature,
-  pour: Time,
-  steps: List<Step>,
-) {
-  var log = CuringLog(capacity, interval, base: base, pour: pour), latest = pour
-  var never_restored = CuringLog(capacity, interval, base: base, pour: pour)
-  var plain = PlainLog { capacity, interval, pour }
-  for step in steps {
-    match step {
-      :read(wait, temperature) => {
-        latest = Time.of(latest + wait) else continue
-        log.record(latest, temperature)
-        never_restored.record(latest, temperature)
-        plain.record(latest, temperature.units)
-      }
-      :change(next) => {
-        log.set_interval(next)
-        never_restored.set_interval(next)
-        plain.interval = next
-      }
-      :restart => log = restored(log)
-    }
-
-    expect log.record(latest, 20) fails OutOfOrder { .. }
-    expect summaries(log) == plain.groups.map(group => summary(group))
-    expect saved(log) == saved(never_restored)
-
-    so_far = Period { from: pour, to: latest }
-    truth = warmth(plain.during(so_far), base.units)
-    for period in [so_far, all_time] {
-      bounds = log.degree_hours(period, base)
-      expect bounds.lower.units == truth / 3600 and bounds.upper.units == (truth + 3599) / 3600
+      :change(interval) => logs.set_interval(interval)
+      :restart => logs.restart()
     }
   }
 }

@@ -156,6 +156,21 @@ test "a log with a pour is saved as version 3 until its first reading, and then 
   expect codec.hex(saved(log)) == version_1.replace(" ", "")
 }
 
+test "a range, a pour and a new interval all survive a save that's made before any reading" {
+  var before = CuringLog(1, hour, probe, base: 10, pour: 1000)
+  before.set_interval(600)
+
+  var log = restored(before)
+  expect log.record(1000, 999.9) fails OutOfOrder { at: 1000, latest: 1000 }
+  expect log.record(1300, 999.9) fails OutOfRange { at: 1300, temperature: 999.9 }
+  log.record(1300, 30)
+  expect log.degree_hours(all_time, 10) == Bounds { lower: 1.66, upper: 1.67 }
+
+  log.record(4000, 22)
+  period = each(all_time, Period { from: 1000, to: 4000 })
+  expect log.degree_hours(period, 10) == Bounds { lower: 3.66, upper: 3.67 }
+}
+
 test "a pour at either end of time is restored, and one at the start is saved as none" {
   pour = each(all_time.from, all_time.from + 1, 0, all_time.to)
   var log = restored(poured_at(pour))
@@ -474,6 +489,16 @@ test "of two saves, one with no readings counts its pour as its last reading" {
   (poured, read) = (saved(poured_at(pour)), saved(steady(3)))
   expect (place_taken(poured, read) == :first) == (pour >= 3 * hour)
   expect (place_taken(read, poured) == :second) == (pour > 3 * hour)
+}
+
+test "of two saves with no readings, the later pour wins, and then the shorter interval" {
+  var shortened = poured_at(1000)
+  shortened.set_interval(600)
+  (loser, winner) = each((poured_at(1000), shortened), (shortened, poured_at(2000)))
+  (first, second) = each((saved(loser), saved(winner)), (saved(winner), saved(loser)))
+
+  (log, place) = CuringLog.restore_latest(first, second)
+  expect saved(log) == saved(winner) and (place == :first) == (first == saved(winner))
 }
 
 test "the only sound save is taken, even if the other place has a later one that's forged" {
