@@ -1,6 +1,7 @@
-// Runs ten years of readings, at one a minute and with outages, through logs of several sizes. Each
-// is checked against totals that are kept here as the readings go by, and then its next mergers
-// are.
+// Runs ten years of readings through logs of several sizes, and checks each against totals that are
+// kept here as the readings go by. There are four runs: with no optional setting, with a range and
+// a faulty sensor, at a changing pace, and from a pour. The first also checks its next mergers. The
+// others have a base, and check that it's counted exactly.
 import curelog { CuringLog, Degrees, OutOfRange, Period, SensorRange, all_time, save_starts_before }
 import random
 import /tests/helpers { restored, saved }
@@ -9,9 +10,11 @@ const minutes = 10 * 365 * 24 * 60
 const base = 10_00
 
 // The middle third of the run.
-const period = Period { from: minutes * 20, to: minutes * 40 }
+const middle = Period { from: minutes * 20, to: minutes * 40 }
 
-fn check(capacity: curelog.Capacity) {
+// A reading each minute, with outages, and no optional setting. The log's next mergers are then
+// checked, and so are those of a restored copy.
+fn check_no_settings(capacity: curelog.Capacity) {
   var log = CuringLog(capacity, 60), rng = random.new(capacity)
   var readings = 0, sum = 0, warmth = 0
   for minute in 1..=minutes {
@@ -20,7 +23,7 @@ fn check(capacity: curelog.Capacity) {
     log.record(minute * 60, Degrees.units(hundredths))
     readings += 1
     sum += hundredths * 60
-    if period.from < minute * 60 <= period.to { warmth += max(0, hundredths - base) * 60 }
+    if middle.from < minute * 60 <= middle.to { warmth += max(0, hundredths - base) * 60 }
   }
 
   spans = log.spans().list()
@@ -31,7 +34,7 @@ fn check(capacity: curelog.Capacity) {
     if spans[i].start < spans[i - 1].end { panic("two spans overlap") }
   }
 
-  bounds = log.degree_hours(period, Degrees.units(base))
+  bounds = log.degree_hours(middle, Degrees.units(base))
   if not bounds.lower.units * 3600 <= warmth <= bounds.upper.units * 3600 {
     panic("the true degree-hours are out of bounds")
   }
@@ -45,9 +48,18 @@ fn check(capacity: curelog.Capacity) {
   check_mergers(edit restarted, edit rng)
 }
 
+// The bounds above the log's base must be the true warmth, rounded down and up.
+fn check_exact(log: CuringLog, period: Period, warmth: Int, run: Str) {
+  bounds = log.degree_hours(period, Degrees.units(base))
+  Console.print("{log.capacity()} spans, {run}: {bounds.lower} to {bounds.upper}")
+  if bounds.lower.units != warmth / 3600 or bounds.upper.units != warmth.ceil_div(3600) {
+    panic("the degree-hours above the log's base aren't exact")
+  }
+}
+
 // The same weather through a log with a range and a base, and a sensor that now and then reads
 // 999.9. A second log has the same readings, and is saved and restored during each outage.
-fn check_settings(capacity: curelog.Capacity) {
+fn check_range(capacity: curelog.Capacity) {
   range = SensorRange { lowest: -40, highest: 90 }
   var log = CuringLog(capacity, 60, range, base: Degrees.units(base)), rng = random.new(capacity)
   var restarted = CuringLog(capacity, 60, range, base: Degrees.units(base))
@@ -69,12 +81,7 @@ fn check_settings(capacity: curelog.Capacity) {
 
   if saved(restarted) != saved(log) { panic("restoring changed the log") }
   if refused != faults { panic("the wrong readings were refused") }
-  bounds = log.degree_hours(all_time, Degrees.units(base))
-  if bounds.lower.units != warmth / 3600 or bounds.upper.units != warmth.ceil_div(3600) {
-    panic("the degree-hours above the log's base aren't exact")
-  }
-
-  Console.print("{capacity} spans, with a range and a base: {bounds.lower} to {bounds.upper}")
+  check_exact(log, all_time, warmth, "with a range and a base")
 }
 
 // A logger that reads each minute for a day, each hour for the next, and so on. It misses some
@@ -96,12 +103,7 @@ fn check_pace(capacity: curelog.Capacity) {
   }
 
   if log.spans().list().sum(span => span.recorded) != recorded { panic("the time doesn't add up") }
-  bounds = log.degree_hours(all_time, Degrees.units(base))
-  if bounds.lower.units != warmth / 3600 or bounds.upper.units != warmth.ceil_div(3600) {
-    panic("the degree-hours at a changing pace aren't exact")
-  }
-
-  Console.print("{capacity} spans, at a changing pace: {bounds.lower} to {bounds.upper}")
+  check_exact(log, all_time, warmth, "at a changing pace")
 }
 
 // A logger whose first reading is a second after the pour, and that's restarted just before it.
@@ -116,17 +118,11 @@ fn check_pour(capacity: curelog.Capacity) {
     warmth += max(0, hundredths - base) * if minute == 1 { 1 } else { 60 }
   }
 
-  bounds = log.degree_hours(Period { from: pour, to: minutes * 60 }, Degrees.units(base))
-  if bounds.lower.units != warmth / 3600 or bounds.upper.units != warmth.ceil_div(3600) {
-    panic("the degree-hours from the pour aren't exact")
-  }
-
+  check_exact(log, Period { from: pour, to: minutes * 60 }, warmth, "from the pour")
   bytes = saved(log)
   if save_starts_before(bytes, pour) or not save_starts_before(bytes, pour + 1) {
     panic("the save doesn't start at the pour")
   }
-
-  Console.print("{capacity} spans, from the pour: {bounds.lower} to {bounds.upper}")
 }
 
 // What a merger's loss depends on.
@@ -177,8 +173,8 @@ fn check_mergers(edit log: CuringLog, edit rng: random.Rng) {
 
 fn main() {
   for capacity in [1, 64, 65_536] {
-    check(capacity)
-    check_settings(capacity)
+    check_no_settings(capacity)
+    check_range(capacity)
     check_pace(capacity)
     check_pour(capacity)
   }
