@@ -4,8 +4,8 @@
 import ./merging { is_fitted, is_in_order, merges }
 import ./runs { adding_divides, divides, holds, merging_divides, spans_are_drawn_from }
 import ./span {
-  Span, bounds_are_within_doubt, earnings_tighten, lone_is_exact, merger_agrees, merger_is_possible,
-  merger_widens,
+  Span, all_fit_interval, bounds_are_within_doubt, earnings_tighten, lone_is_exact, merger_agrees,
+  merger_is_possible, merger_widens,
 }
 import ./units { Interval, Period, Reading, SensorRange, Temperature, time_limit }
 
@@ -50,10 +50,6 @@ internal spec fn total_surely_earned(spans: [Span], period: Period, base: Temper
 }
 
 internal spec fn total_recorded(spans: [Span]) -> Int { spans.sum(span => span.recorded) }
-
-internal spec fn all_keep_pace(spans: [Span], interval: Interval) -> Bool {
-  every span in spans { span.keeps_pace(interval) }
-}
 
 internal spec fn bounds_warmth(spans: [Span], readings: [Reading], log_base: Temperature?) -> Bool {
   every period: Period {
@@ -184,14 +180,14 @@ internal proof fn fitting_keeps_possible(
   }
 }
 
-internal proof fn fitting_keeps_pace(
+internal proof fn fitting_keeps_interval(
   after: [Span],
   before: [Span],
   capacity: Int,
   interval: Interval,
 ) {
   require is_fitted(after, before, capacity)
-  claim if all_keep_pace(before, interval) { all_keep_pace(after, interval) }
+  claim if all_fit_interval(before, interval) { all_fit_interval(after, interval) }
 }
 
 internal proof fn fitting_keeps_earnings(after: [Span], before: [Span], capacity: Int) {

@@ -6,13 +6,13 @@ pub module
 must not panic
 
 import ./account {
-  accounts_for, all_count_in_full, all_keep_pace, total_doubt, total_earned, total_least,
-  total_most, total_recorded, total_surely_earned, true_warmth,
+  accounts_for, all_count_in_full, total_doubt, total_earned, total_least, total_most,
+  total_recorded, total_surely_earned, true_warmth,
 }
 import ./merging { is_fitted, is_in_order }
 import ./runs { divides }
 import ./saves { Pour, Settings, SoundSave }
-import ./span
+import ./span { all_fit_interval, max_excess }
 import ./timeline { Timeline }
 import ./units { Reading, time_limit }
 
@@ -202,9 +202,9 @@ pub fn CuringLog.record(edit self, at: Time, temperature: Temperature)
   // No reading or merger reaches back before the pour.
   claim @start() >= (old self).start()
 
-  // No reading makes a span slower than the interval, so none turns a save into a version 2.
-  claim if all_keep_pace(old @timeline.spans, @interval) {
-    all_keep_pace(@timeline.spans, @interval)
+  // Spans that fit the interval still do, so no reading turns a save into a version 2.
+  claim if all_fit_interval(old @timeline.spans, @interval) {
+    all_fit_interval(@timeline.spans, @interval)
   }
 
   // No earnings are ever lost.
@@ -228,7 +228,7 @@ pub fn CuringLog.record(edit self, at: Time, temperature: Temperature)
     @range,
     @base,
   )
-  proof account.fitting_keeps_pace(
+  proof account.fitting_keeps_interval(
     @timeline.spans,
     before + [newest],
     @timeline.capacity(),
@@ -363,7 +363,7 @@ pub fn CuringLog.degree_hours(self, period: Period, base: Temperature) -> Bounds
     invariant least == total_least(spans[..at], period, base, @base) and least >= 0
     invariant most == total_most(spans[..at], period, base, @base)
     invariant if spans.all(one => one.readings == 1) { least == most }
-    invariant max(least, most) <= 2000_00 * total_recorded(spans[..at]) and most >= 0
+    invariant max(least, most) <= max_excess * total_recorded(spans[..at]) and most >= 0
 
     prove total_recorded(spans[..at]) + each.recorded <= total_recorded(spans)
     proof span.warmth_is_in_range(each, period, base, @base)

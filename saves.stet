@@ -5,9 +5,8 @@
 // bytes are checked, and could slip through.
 
 import crc
-import ./account { all_keep_pace }
 import ./merging { is_in_order }
-import ./span { Span }
+import ./span { Span, all_fit_interval }
 import ./timeline { Timeline }
 import ./units { Capacity, Degrees, Interval, Seconds, SensorRange, Temperature, Time, time_limit }
 
@@ -25,12 +24,12 @@ internal data Settings {
   pour: Pour?,  // It's none once there's been a reading, since it has no bearing on later ones.
 }
 
-// The letters CURELOG and then the version, as a word. Version 1 has no span that's slower than its
-// interval. Version 2 has one, and is otherwise the same. The spans decide which it is, so a log
-// needn't remember its earlier intervals, and has only one save.
-fn mark(settings: Settings, has_slower_span: Bool) -> Int {
+// The letters CURELOG and then the version, as a word. In version 1 all of the spans fit the
+// interval. In version 2 one doesn't, and it's otherwise the same. The spans decide which it is, so
+// a log needn't remember its earlier intervals, and has only one save.
+fn mark(settings: Settings, all_fit: Bool) -> Int {
   if settings.pour is not none { return pour_mark }
-  if has_slower_span { 0x02_47_4f_4c_45_52_55_43 } else { 0x01_47_4f_4c_45_52_55_43 }
+  if all_fit { 0x01_47_4f_4c_45_52_55_43 } else { 0x02_47_4f_4c_45_52_55_43 }
 }
 
 // Version 3 is a log that has a pour and no readings. The pour takes the place of its number of
@@ -47,8 +46,8 @@ internal fn size_for(capacity: Capacity) -> Size { header_size + capacity * span
 // The layout, as README.md gives it. The bytes begin with the save of these settings and spans.
 internal spec fn is_save_of(bytes: [u8], settings: Settings, spans: [Span]) -> Bool {
   size = 80 + 64 * settings.capacity
-  version_by_pace = if all_keep_pace(spans, settings.interval) { 1 } else { 2 }
-  version = if settings.pour is none { version_by_pace } else { 3 }
+  version_by_fit = if all_fit_interval(spans, settings.interval) { 1 } else { 2 }
+  version = if settings.pour is none { version_by_fit } else { 3 }
   size <= bytes.size
     and spans.size <= settings.capacity
     and word(bytes, 0) == 0x47_4f_4c_45_52_55_43 + version * (1 << 56)
@@ -105,10 +104,10 @@ internal fn write(edit buffer: [u8], settings: Settings, timeline: Timeline) {
   claim is_same_outside(buffer, old buffer, 0, size_for(settings.capacity))
 
   size = size_for(settings.capacity)
-  var count = 0, has_slower_span = false
+  var count = 0, all_fit = true
   for span in timeline.in_order() {
     invariant 0 <= count <= timeline.spans.size and _rest.remaining() == timeline.spans[count..]
-    invariant has_slower_span == not all_keep_pace(timeline.spans[..count], settings.interval)
+    invariant all_fit == all_fit_interval(timeline.spans[..count], settings.interval)
 
     // The spans so far are in place, and storing the next doesn't disturb them.
     invariant has_spans(buffer, timeline.spans[..count])
@@ -116,7 +115,7 @@ internal fn write(edit buffer: [u8], settings: Settings, timeline: Timeline) {
     spec before = buffer
     store_span(edit buffer, header_size + count * span_size, span)
     proof spans_stay(buffer, before, timeline.spans[..count])
-    if span.is_slower_than(settings.interval) { has_slower_span = true }
+    if not span.fits_interval(settings.interval) { all_fit = false }
     count += 1
   }
 
@@ -125,7 +124,7 @@ internal fn write(edit buffer: [u8], settings: Settings, timeline: Timeline) {
   buffer[header_size + count * span_size..size].fill(0)
   spans_check = crc.crc32(0, buffer[header_size..size])
   spec body = buffer[header_size..size]
-  store_header(edit buffer, mark(settings, has_slower_span), settings, count, spans_check)
+  store_header(edit buffer, mark(settings, all_fit), settings, count, spans_check)
   prove buffer[header_size..size] == body
   proof spans_stay(buffer, with_spans, timeline.spans)
 }
@@ -221,21 +220,21 @@ internal fn SoundSave.of(bytes: [u8]) -> SoundSave? {
   if load(bytes, spans_check_at) != crc.crc32(0, bytes[header_size..size]) { return none }
   if bytes[header_size + count * span_size..size].any(byte => byte != 0) { return none }
 
-  var latest: Time = found.pour else -time_limit, has_slower_span = false
+  var latest: Time = found.pour else -time_limit, all_fit = true
   spec var seen = List<Span>()
   for i in 0..count {
     invariant seen.size == i and has_spans(bytes, seen) and are_possible(seen, found)
     invariant latest == (seen.last()?.end else found.pour else -time_limit)
-    invariant has_slower_span == not all_keep_pace(seen, found.interval)
+    invariant all_fit == all_fit_interval(seen, found.interval)
 
     span = try load_span(bytes, header_size + i * span_size)
     if span.start < latest or not span.suits(found.range, found.base) { return none }
-    if span.is_slower_than(found.interval) { has_slower_span = true }
+    if not span.fits_interval(found.interval) { all_fit = false }
     latest = span.end
     spec seen = seen + [span]
   }
 
-  if load(bytes, 0) != mark(found, has_slower_span) { return none }
+  if load(bytes, 0) != mark(found, all_fit) { return none }
   SoundSave { bytes, count, settings: found, latest, spans: proof_only(seen) }
 }
 

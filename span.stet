@@ -5,6 +5,10 @@ import ./units { Interval, Period, Reading, Seconds, SensorRange, Temperature, T
 
 part proofs/span
 
+// No temperature is further than this above any base, since both are within 1000 degrees of zero.
+// It's in hundredths of a degree, and keeps every total of warmth within an Int.
+internal const max_excess = 2000_00
+
 pub type Span {
   pub readonly start: Time,
   pub readonly end: Time,
@@ -18,8 +22,11 @@ pub type Span {
   claim 1 <= @readings <= @recorded <= @end - @start
   claim @low <= @high
   claim if @readings == 1 { @low == @high and @recorded == @end - @start }
-  claim @low.units * @recorded <= @sum <= @high.units * @recorded
-  claim 0 <= @earned <= 2000_00 * @recorded
+  claim 0 <= @earned <= max_excess * @recorded
+
+  // The low and the high were each read for at least a second, so the sum has room for both.
+  claim @low.units * (@recorded - 1) + @high.units <= @sum
+  claim @sum <= @high.units * (@recorded - 1) + @low.units
 
 internal fn Span.of(reading: Reading, log_base: Temperature?) -> Span {
   claim result.is_just(reading, log_base)
@@ -37,7 +44,8 @@ internal fn Span.of(reading: Reading, log_base: Temperature?) -> Span {
   }
 }
 
-// For a span from outside. It's none if its fields contradict each other.
+// For a span from outside. It's none unless the fields meet the type's claims, which hold in any
+// log. What depends on one log's settings is left to `suits`.
 internal fn Span.checked(
   start: Time,
   end: Time,
@@ -50,34 +58,35 @@ internal fn Span.checked(
 ) -> Span? {
   if not 1 <= readings <= recorded <= end - start or high < low { return none }
   if readings == 1 and (low != high or recorded != end - start) { return none }
-  if not low.units * recorded <= sum <= high.units * recorded { return none }
-  if not 0 <= earned <= 2000_00 * recorded { return none }
+  if not 0 <= earned <= max_excess * recorded { return none }
+  spread = high.units - low.units
+  if not low.units * recorded + spread <= sum <= high.units * recorded - spread { return none }
   Span { start, end, readings, recorded, low, high, sum, earned }
 }
 
-// It's false for a span that no log with these settings could have.
+// Whether a log with these settings could have this span. Only its base says what the earnings can
+// be, so `checked` can do no more than keep them from overflowing.
 internal fn Span.suits(self, range: SensorRange, log_base: Temperature?) -> Bool {
   claim result == @is_possible(range, log_base)
 
   if @low < range.lowest or @high > range.highest { return false }
-
-  // The low and the high were each read for at least a second.
-  spread = @high.units - @low.units
-  if not @low.units * @recorded + spread <= @sum <= @high.units * @recorded - spread {
-    return false
-  }
-
   base = log_base else return @earned == 0
-  least = max(above(@high, base), @sum - base.units * @recorded + above(base, @low))
-  least <= @earned <= @most_in_all(base)
+
+  // The high was read for at least a second, and earned this in that second.
+  from_high = above(@high, base)
+
+  // The sum takes away time below the base, and the earnings don't. So they're ahead of it by at
+  // least what a second at the low took away.
+  from_sum = @sum - base.units * @recorded + above(base, @low)
+  max(from_high, from_sum) <= @earned <= @most_in_all(base)
 }
 
-// Whether it has more recorded time than its readings could stand for at this interval, so that
-// some must have been taken at a longer one.
-internal fn Span.is_slower_than(self, interval: Interval) -> Bool {
-  claim result == not @keeps_pace(interval)
+// Whether its readings could all have been taken at this interval. If not, the log's interval has
+// been shortened since.
+internal fn Span.fits_interval(self, interval: Interval) -> Bool {
+  claim result == all_fit_interval([self], interval)
 
-  @recorded > i128(@readings) * interval
+  @recorded <= i128(@readings) * interval
 }
 
 internal fn Span.merged(self, later: Span) -> Span {

@@ -29,12 +29,10 @@ internal spec fn Span.agrees_with(self, log_base: Temperature?) -> Bool {
 }
 
 // What the spans of a log with these settings always meet. A span's low and high were each read for
-// at least a second, so its sum and its earnings have to leave room for both.
+// at least a second, so its earnings have to leave room for both.
 internal spec fn Span.is_possible(self, range: SensorRange, log_base: Temperature?) -> Bool {
-  spread = @high.units - @low.units
   range.lowest <= @low
     and @high <= range.highest
-    and @low.units * @recorded + spread <= @sum <= @high.units * @recorded - spread
     and @agrees_with(log_base)
     and if log_base is some(base) {
       excess(@high, base) <= @earned
@@ -44,9 +42,9 @@ internal spec fn Span.is_possible(self, range: SensorRange, log_base: Temperatur
     }
 }
 
-// It has no more recorded time than an interval for each reading.
-internal spec fn Span.keeps_pace(self, interval: Interval) -> Bool {
-  @recorded <= @readings * interval
+// No span has more recorded time than an interval for each reading.
+internal spec fn all_fit_interval(spans: [Span], interval: Interval) -> Bool {
+  every span in spans { span.recorded <= span.readings * interval }
 }
 
 spec fn Span.ceiling(self, base: Temperature) -> Int {
@@ -165,7 +163,6 @@ internal proof fn untouched_has_none(
   ceiling_is_in_range(span, base)
 }
 
-// No temperature is more than 2000 degrees above any base.
 internal proof fn warmth_is_in_range(
   span: Span,
   period: Period,
@@ -173,8 +170,8 @@ internal proof fn warmth_is_in_range(
   log_base: Temperature?,
 ) {
   require span.agrees_with(log_base)
-  claim 0 <= span.least(period, base, log_base) <= 2000_00 * span.recorded
-  claim 0 <= span.most(period, base, log_base) <= 2000_00 * span.recorded
+  claim 0 <= span.least(period, base, log_base) <= max_excess * span.recorded
+  claim 0 <= span.most(period, base, log_base) <= max_excess * span.recorded
 }
 
 internal proof fn bounds_are_within_doubt(
