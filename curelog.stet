@@ -11,7 +11,7 @@ import ./account {
 }
 import ./merging { is_fitted, is_in_order }
 import ./runs { divides }
-import ./saves { Pour, Settings, SoundSave }
+import ./saves { Settings, SoundSave, State }
 import ./span { all_fit_interval, max_excess }
 import ./timeline { Timeline }
 import ./units { Reading, time_limit }
@@ -462,15 +462,18 @@ pub fn CuringLog.envelope(self, period: Period) -> Envelope? {
   envelope
 }
 
+// All of the log but where it stores its spans.
+internal spec fn CuringLog.state(self) -> State {
+  State { settings: @settings(), latest: @latest, spans: @timeline.spans }
+}
+
 // The bytes begin with this log's save.
 internal spec fn CuringLog.is_saved_in(self, bytes: [u8]) -> Bool {
-  saves.is_save_of(bytes, @settings(), @timeline.spans)
+  saves.is_save_of(bytes, @state())
 }
 
 // The logs differ at most in where they store their spans. proved.stet shows that no call can tell.
-internal spec fn CuringLog.is_like(self, other: CuringLog) -> Bool {
-  @settings() == other.settings() and @timeline.spans == other.timeline.spans
-}
+internal spec fn CuringLog.is_like(self, other: CuringLog) -> Bool { @state() == other.state() }
 
 spec fn CuringLog.outranks(self, other: CuringLog) -> Bool {
   @latest > other.latest or (@latest == other.latest and @interval < other.interval)
@@ -501,7 +504,7 @@ pub fn CuringLog.save(self, edit buffer: [u8]) fails BufferTooSmall {
 
   needed = save_size(@capacity())
   if buffer.size < needed { fail BufferTooSmall { needed } }
-  saves.write(edit buffer, @settings(), @timeline)
+  saves.write(edit buffer, @settings(), @latest, @timeline)
 }
 
 // Sets up the log that was saved at the start of `bytes`, with the settings that it had.
@@ -585,15 +588,14 @@ pub fn save_starts_before(bytes: [u8], pour: Time) -> Bool {
 }
 
 fn CuringLog.from_save(save: SoundSave) -> CuringLog {
-  claim result.settings() == save.settings and result.timeline.spans == save.spans
+  claim result.state() == save.state()
 
   Settings { interval, range, base, .. } = save.settings
   CuringLog { interval, range, base, latest: save.latest, timeline: save.timeline() }
 }
 
-internal fn CuringLog.settings(self) -> Settings {
-  pour = if @timeline.unordered().is_empty() { Pour.of(@latest) } else { none }
-  Settings { capacity: @capacity(), interval: @interval, range: @range, base: @base, pour }
+fn CuringLog.settings(self) -> Settings {
+  Settings { capacity: @capacity(), interval: @interval, range: @range, base: @base }
 }
 
 spec fn is_envelope_of(envelope: Envelope?, spans: [Span], period: Period) -> Bool {

@@ -3,8 +3,8 @@
 
 import ./account { only_shared_time_counts, untouched_add_nothing }
 import ./curelog {
-  CuringLog, DegreeHours, Interval, OutOfOrder, OutOfRange, Period, RestoreError, Span, Temperature,
-  Time, all_time, save_size,
+  CuringLog, DegreeHours, Interval, OutOfOrder, OutOfRange, Period, Span, Temperature, Time,
+  all_time, save_size,
 }
 import ./merging { is_in_order }
 import ./saves
@@ -177,7 +177,7 @@ pub proof fn like_logs_save_alike(a: CuringLog, b: CuringLog, save_a: [u8], save
   require a.is_like(b), a.is_saved_in(save_a), b.is_saved_in(save_b)
   claim save_a[..save_size(a.capacity())] == save_b[..save_size(a.capacity())]
 
-  saves.layout_fixes_bytes(save_a, save_b, a.settings(), a.spans().remaining())
+  saves.layout_fixes_bytes(save_a, save_b, a.state())
 }
 
 pub proof fn cut_save_is_damaged(log: CuringLog, bytes: [u8], size: Int) {
@@ -197,14 +197,6 @@ pub proof fn changed_save_is_damaged(
   claim CuringLog.restore(changed) fails :damaged
 
   prove every other: CuringLog { not other.is_saved_in(changed) } by {
-    saves.change_shows(
-      bytes,
-      log.settings(),
-      log.spans().remaining(),
-      at,
-      byte,
-      other.settings(),
-      other.spans().remaining(),
-    )
+    saves.change_shows(bytes, log.state(), at, byte, other.state())
   }
 }

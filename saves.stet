@@ -12,51 +12,95 @@ import ./units { Capacity, Degrees, Interval, Seconds, SensorRange, Temperature,
 
 part proofs/saves
 
-// A pour at the start of time is the same as none, and is saved as none.
-internal type Pour = Time where it > -time_limit
-
-// What a log was given at setup, but with the interval that's in force.
+// What a log was given at setup and still goes by, with the interval that's now in force.
 internal data Settings {
   capacity: Capacity,
   interval: Interval,
   range: SensorRange,
   base: Temperature?,
-  pour: Pour?,  // It's none once there's been a reading, since it has no bearing on later ones.
 }
 
-// The letters CURELOG and then the version, as a word. In version 1 all of the spans fit the
-// interval. In version 2 one doesn't, and it's otherwise the same. The spans decide which it is, so
-// a log needn't remember its earlier intervals, and has only one save.
-fn mark(settings: Settings, all_fit: Bool) -> Int {
-  if settings.pour is not none { return pour_mark }
-  if all_fit { 0x01_47_4f_4c_45_52_55_43 } else { 0x02_47_4f_4c_45_52_55_43 }
-}
-
-// Version 3 is a log that has a pour and no readings. The pour takes the place of its number of
-// spans.
-const pour_mark = 0x03_47_4f_4c_45_52_55_43
-
+// Where each word of the header is.
+const mark_at = 0
+const capacity_at = 8
+const interval_at = 16
+const lowest_at = 24
+const highest_at = 32
+const has_base_at = 40
+const base_at = 48
+const contents_at = 56
 const spans_check_at = 64
 const header_check_at = 72
+
 const header_size = 80
 const span_size = 64
 
 internal fn size_for(capacity: Capacity) -> Size { header_size + capacity * span_size }
 
-// The layout, as README.md gives it. The bytes begin with the save of these settings and spans.
-internal spec fn is_save_of(bytes: [u8], settings: Settings, spans: [Span]) -> Bool {
-  size = 80 + 64 * settings.capacity
-  version_by_fit = if all_fit_interval(spans, settings.interval) { 1 } else { 2 }
-  version = if settings.pour is none { version_by_fit } else { 3 }
+// What a save has besides its settings. This decides its version, and what the word at
+// `contents_at` is. A log's spans say whether they fit its interval, so it needn't remember its
+// earlier intervals, and has only one save.
+type Contents = spans(count: Int, all_fit: Bool) | pour(Time)
+
+// Until a log's first reading, `latest` is its pour, or the start of time if it has none. After
+// that the pour has no bearing, and `latest` is the end of the last span.
+fn Contents.of(count: Int, all_fit: Bool, latest: Time) -> Contents {
+  if count == 0 and latest > -time_limit { :pour(latest) } else { :spans(count, all_fit) }
+}
+
+// The first word of each version, which is the letters CURELOG and then its number.
+const version_1 = 0x01_47_4f_4c_45_52_55_43
+const version_2 = 0x02_47_4f_4c_45_52_55_43
+const version_3 = 0x03_47_4f_4c_45_52_55_43
+
+// The words at `mark_at` and `contents_at`.
+fn Contents.words(self) -> (Int, Int) {
+  match self {
+    :spans(count, true) => (version_1, count)
+    :spans(count, false) => (version_2, count)
+    :pour(pour) => (version_3, pour)
+  }
+}
+
+fn Contents.from_words(mark: Int, number: Int) -> Contents? {
+  claim every contents: Contents { (result == contents) == (contents.words() == (mark, number)) }
+
+  match mark {
+    saves.version_1 => :spans(number, true)
+    saves.version_2 => :spans(number, false)
+    saves.version_3 => :pour(try Time.of(number))
+    else => none
+  }
+}
+
+// All that a save keeps of a log.
+internal spec data State { settings: Settings, latest: Time, spans: [Span] }
+
+// The layout, as README.md gives it. The bytes begin with the save of this state. Its numbers are
+// written out, and aren't the code's constants, so that a slip in one of those can't hide.
+internal spec fn is_save_of(bytes: [u8], state: State) -> Bool {
+  size = 80 + 64 * state.settings.capacity
   size <= bytes.size
-    and spans.size <= settings.capacity
-    and word(bytes, 0) == 0x47_4f_4c_45_52_55_43 + version * (1 << 56)
-    and has_settings(bytes, settings)
-    and spans.size == (if settings.pour is none { word(bytes, 56) } else { 0 })
+    and state.spans.size <= state.settings.capacity
+    and has_contents(bytes, state)
+    and has_settings(bytes, state.settings)
     and word(bytes, 64) == crc.crc32_of(0, bytes[80..size])
     and word(bytes, 72) == crc.crc32_of(0, bytes[..72])
-    and has_spans(bytes, spans)
-    and every at in 80 + 64 * spans.size..size { bytes[at] == 0 }
+    and has_spans(bytes, state.spans)
+    and every at in 80 + 64 * state.spans.size..size { bytes[at] == 0 }
+}
+
+spec fn has_contents(bytes: [u8], state: State) -> Bool {
+  if state.spans.size == 0 and state.latest > -time_limit {
+    has_version(bytes, 3) and word(bytes, 56) == state.latest
+  } else {
+    version = if all_fit_interval(state.spans, state.settings.interval) { 1 } else { 2 }
+    has_version(bytes, version) and word(bytes, 56) == state.spans.size
+  }
+}
+
+spec fn has_version(bytes: [u8], version: Int) -> Bool {
+  word(bytes, 0) == 0x47_4f_4c_45_52_55_43 + version * (1 << 56)
 }
 
 spec fn has_settings(bytes: [u8], settings: Settings) -> Bool {
@@ -69,8 +113,6 @@ spec fn has_settings(bytes: [u8], settings: Settings) -> Bool {
     } else {
       word(bytes, 40) == 0 and word(bytes, 48) == 0
     }
-    and (settings.pour is not none) == (word(bytes, 0) == 0x47_4f_4c_45_52_55_43 + 3 * (1 << 56))
-    and if settings.pour is some(pour) { word(bytes, 56) == pour }
 }
 
 spec fn has_spans(bytes: [u8], spans: [Span]) -> Bool {
@@ -92,15 +134,16 @@ spec fn word(bytes: [u8], at: Int) -> Int {
   if 0 <= at <= bytes.size - 8 { Int.wrap(bytes.load_le64(at)) } else { 0 }
 }
 
-// A log with these settings could have these spans.
-internal spec fn are_possible(spans: [Span], settings: Settings) -> Bool {
-  is_in_order(spans) and every span in spans { span.is_possible(settings.range, settings.base) }
+// A log could be in this state.
+internal spec fn State.is_possible(self) -> Bool {
+  is_in_order(@spans)
+    and (every span in @spans { span.is_possible(@settings.range, @settings.base) })
+    and if @spans.last() is some(last) { @latest == last.end }
 }
 
-internal fn write(edit buffer: [u8], settings: Settings, timeline: Timeline) {
+internal fn write(edit buffer: [u8], settings: Settings, latest: Time, timeline: Timeline) {
   require buffer.size >= size_for(settings.capacity) and timeline.capacity() == settings.capacity
-  proved require settings.pour is none or timeline.spans.size == 0
-  claim is_save_of(buffer, settings, timeline.spans)
+  claim is_save_of(buffer, State { settings, latest, spans: timeline.spans })
   claim is_same_outside(buffer, old buffer, 0, size_for(settings.capacity))
 
   size = size_for(settings.capacity)
@@ -124,33 +167,26 @@ internal fn write(edit buffer: [u8], settings: Settings, timeline: Timeline) {
   buffer[header_size + count * span_size..size].fill(0)
   spans_check = crc.crc32(0, buffer[header_size..size])
   spec body = buffer[header_size..size]
-  store_header(edit buffer, mark(settings, all_fit), settings, count, spans_check)
+  store_header(edit buffer, settings, Contents.of(count, all_fit, latest), spans_check)
   prove buffer[header_size..size] == body
   proof spans_stay(buffer, with_spans, timeline.spans)
 }
 
-fn store_header(
-  edit bytes: [u8],
-  first_word: Int,
-  settings: Settings,
-  count: Int,
-  spans_check: u32,
-) {
+fn store_header(edit bytes: [u8], settings: Settings, contents: Contents, spans_check: u32) {
   require header_size <= bytes.size
-  proved require (first_word == pour_mark) == (settings.pour is not none)
-  claim word(bytes, 0) == first_word and has_settings(bytes, settings)
-  claim if settings.pour is none { word(bytes, 56) == count }
+  claim (word(bytes, 0), word(bytes, 56)) == contents.words() and has_settings(bytes, settings)
   claim word(bytes, 64) == spans_check and word(bytes, 72) == crc.crc32_of(0, bytes[..72])
   claim is_same_outside(bytes, old bytes, 0, header_size)
 
-  store(edit bytes, 0, first_word)
-  store(edit bytes, 8, settings.capacity)
-  store(edit bytes, 16, settings.interval)
-  store(edit bytes, 24, settings.range.lowest.units)
-  store(edit bytes, 32, settings.range.highest.units)
-  store(edit bytes, 40, Int(settings.base is not none))
-  store(edit bytes, 48, settings.base?.units else 0)
-  store(edit bytes, 56, settings.pour else count)
+  (mark, number) = contents.words()
+  store(edit bytes, mark_at, mark)
+  store(edit bytes, capacity_at, settings.capacity)
+  store(edit bytes, interval_at, settings.interval)
+  store(edit bytes, lowest_at, settings.range.lowest.units)
+  store(edit bytes, highest_at, settings.range.highest.units)
+  store(edit bytes, has_base_at, Int(settings.base is not none))
+  store(edit bytes, base_at, settings.base?.units else 0)
+  store(edit bytes, contents_at, number)
   store(edit bytes, spans_check_at, spans_check)
   store(edit bytes, header_check_at, crc.crc32(0, bytes[..header_check_at]))
 }
@@ -194,18 +230,19 @@ internal type SoundSave {
   internal readonly latest: Time,  // The end of its last span, or its pour, or the start of time.
   internal readonly spans: ProofOnly<List<Span>>,
 }
-  claim is_save_of(@bytes, @settings, @spans) and are_possible(@spans, @settings)
   claim @count == @spans.size
-    and @latest == (@spans.last()?.end else @settings.pour else -time_limit)
+  claim is_save_of(@bytes, @state()) and @state().is_possible()
+
+internal spec fn SoundSave.state(self) -> State {
+  State { settings: @settings, latest: @latest, spans: @spans }
+}
 
 // Checks the save at the start of `bytes`. All of it is checked before anything is allocated.
 internal fn SoundSave.of(bytes: [u8]) -> SoundSave? {
-  claim if result is some(save) { is_save_of(bytes, save.settings, save.spans) }
-  claim every settings: Settings {
-    every spans: [Span] {
-      if is_save_of(bytes, settings, spans) and are_possible(spans, settings) {
-        result is some(save) and save.settings == settings and save.spans == spans
-      }
+  claim if result is some(save) { is_save_of(bytes, save.state()) }
+  claim every state: State {
+    if is_save_of(bytes, state) and state.is_possible() {
+      result is some(save) and save.state() == state
     }
   }
 
@@ -213,29 +250,36 @@ internal fn SoundSave.of(bytes: [u8]) -> SoundSave? {
 
   if bytes.size < header_size { return none }
   if load(bytes, header_check_at) != crc.crc32(0, bytes[..header_check_at]) { return none }
-  found = try load_settings(bytes)
-  count = if found.pour is none { load(bytes, 56) } else { 0 }
-  size = size_for(found.capacity)
-  if bytes.size < size or not 0 <= count <= found.capacity { return none }
+  settings = try load_settings(bytes)
+  contents = try Contents.from_words(load(bytes, mark_at), load(bytes, contents_at))
+  (count, start): (Int, Time) = match contents {
+    :spans(number, _) => (number, -time_limit)
+    :pour(pour) => (0, pour)
+  }
+
+  size = size_for(settings.capacity)
+  if bytes.size < size or not 0 <= count <= settings.capacity { return none }
   if load(bytes, spans_check_at) != crc.crc32(0, bytes[header_size..size]) { return none }
   if bytes[header_size + count * span_size..size].any(byte => byte != 0) { return none }
 
-  var latest: Time = found.pour else -time_limit, all_fit = true
+  var latest = start, all_fit = true
   spec var seen = List<Span>()
   for i in 0..count {
-    invariant seen.size == i and has_spans(bytes, seen) and are_possible(seen, found)
-    invariant latest == (seen.last()?.end else found.pour else -time_limit)
-    invariant all_fit == all_fit_interval(seen, found.interval)
+    invariant seen.size == i and has_spans(bytes, seen)
+    invariant State { settings, latest, spans: seen }.is_possible()
+    invariant latest == (seen.last()?.end else start)
+    invariant all_fit == all_fit_interval(seen, settings.interval)
 
     span = try load_span(bytes, header_size + i * span_size)
-    if span.start < latest or not span.suits(found.range, found.base) { return none }
-    if not span.fits_interval(found.interval) { all_fit = false }
+    if span.start < latest or not span.suits(settings.range, settings.base) { return none }
+    if not span.fits_interval(settings.interval) { all_fit = false }
     latest = span.end
     spec seen = seen + [span]
   }
 
-  if load(bytes, 0) != mark(found, all_fit) { return none }
-  SoundSave { bytes, count, settings: found, latest, spans: proof_only(seen) }
+  // The header has to be the one that this log would be saved with.
+  if contents != Contents.of(count, all_fit, latest) { return none }
+  SoundSave { bytes, count, settings, latest, spans: proof_only(seen) }
 }
 
 // The earliest time that the saved log credits, or ever could.
@@ -269,18 +313,19 @@ fn load_settings(bytes: [u8]) -> Settings? {
     if has_settings(bytes, settings) { result == settings }
   }
 
-  base: Temperature? = match (load(bytes, 40), load(bytes, 48)) {
+  base: Temperature? = match (load(bytes, has_base_at), load(bytes, base_at)) {
     (0, 0) => none
-    (1, _) => try load_temperature(bytes, 48)
+    (1, _) => try load_temperature(bytes, base_at)
     else => return none
   }
 
+  lowest = try load_temperature(bytes, lowest_at)
+  highest = try load_temperature(bytes, highest_at)
   Settings {
-    capacity: try Capacity.of(load(bytes, 8)),
-    interval: try Interval.of(load(bytes, 16)),
-    range: try SensorRange.of(try load_temperature(bytes, 24), try load_temperature(bytes, 32)),
+    capacity: try Capacity.of(load(bytes, capacity_at)),
+    interval: try Interval.of(load(bytes, interval_at)),
+    range: try SensorRange.of(lowest, highest),
     base,
-    pour: if load(bytes, 0) == pour_mark { try Pour.of(load(bytes, 56)) } else { none },
   }
 }
 

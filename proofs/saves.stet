@@ -46,31 +46,21 @@ proof fn spans_fix_bytes(a: [u8], b: [u8], spans: [Span]) {
 }
 
 // The layout leaves no byte open.
-internal proof fn layout_fixes_bytes(a: [u8], b: [u8], settings: Settings, spans: [Span]) {
-  require is_save_of(a, settings, spans), is_save_of(b, settings, spans)
-  claim a[..size_for(settings.capacity)] == b[..size_for(settings.capacity)]
+internal proof fn layout_fixes_bytes(a: [u8], b: [u8], state: State) {
+  require is_save_of(a, state), is_save_of(b, state)
+  claim a[..size_for(state.settings.capacity)] == b[..size_for(state.settings.capacity)]
 
-  spans_fix_bytes(a, b, spans)
+  spans_fix_bytes(a, b, state.spans)
   words_fix_bytes(a, b, 0, 9)
   word_fixes_bytes(a, b, 72)
 }
 
-internal proof fn change_shows(
-  bytes: [u8],
-  settings: Settings,
-  spans: [Span],
-  at: Int,
-  byte: u8,
-  other_settings: Settings,
-  other_spans: [Span],
-) {
-  require is_save_of(bytes, settings, spans),
-    0 <= at < size_for(settings.capacity),
-    byte != bytes[at]
-  claim not is_save_of(bytes.with_item_at(at, byte), other_settings, other_spans)
+internal proof fn change_shows(bytes: [u8], state: State, at: Int, byte: u8, other: State) {
+  require is_save_of(bytes, state), 0 <= at < size_for(state.settings.capacity), byte != bytes[at]
+  claim not is_save_of(bytes.with_item_at(at, byte), other)
 
   changed = bytes.with_item_at(at, byte)
-  size = size_for(settings.capacity)
+  size = size_for(state.settings.capacity)
 
   // The header's check covers a change before it, and the spans' check one after the header. A
   // change to the header's check itself needs no step.
