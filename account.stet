@@ -7,37 +7,22 @@ import ./span {
   Span, all_fit_interval, bounds_are_within_doubt, earnings_tighten, lone_is_exact, merger_agrees,
   merger_is_possible, merger_widens,
 }
-import ./units { Interval, Period, Reading, SensorRange, Temperature, time_limit }
+import ./units { Interval, Period, Query, Reading, SensorRange, Temperature, time_limit }
 
 internal spec fn true_warmth(readings: [Reading], period: Period, base: Temperature) -> Int {
   readings.sum(reading => reading.warmth(period, base))
 }
 
-internal spec fn total_least(
-  spans: [Span],
-  period: Period,
-  base: Temperature,
-  log_base: Temperature?,
-) -> Int {
-  spans.sum(span => span.least(period, base, log_base))
+internal spec fn total_least(spans: [Span], query: Query, log_base: Temperature?) -> Int {
+  spans.sum(span => span.least(query, log_base))
 }
 
-internal spec fn total_most(
-  spans: [Span],
-  period: Period,
-  base: Temperature,
-  log_base: Temperature?,
-) -> Int {
-  spans.sum(span => span.most(period, base, log_base))
+internal spec fn total_most(spans: [Span], query: Query, log_base: Temperature?) -> Int {
+  spans.sum(span => span.most(query, log_base))
 }
 
-internal spec fn total_doubt(
-  spans: [Span],
-  period: Period,
-  base: Temperature,
-  log_base: Temperature?,
-) -> Int {
-  spans.sum(span => span.doubt(period, base, log_base))
+internal spec fn total_doubt(spans: [Span], query: Query, log_base: Temperature?) -> Int {
+  spans.sum(span => span.doubt(query, log_base))
 }
 
 // What the spans that the period touches earned above the log's base.
@@ -45,18 +30,16 @@ internal spec fn total_earned(spans: [Span], period: Period) -> Int {
   spans.sum(span => span.earned_if_touched(period))
 }
 
-internal spec fn total_surely_earned(spans: [Span], period: Period, base: Temperature) -> Int {
-  spans.sum(span => span.surely_earned(period, base))
+internal spec fn total_surely_earned(spans: [Span], query: Query) -> Int {
+  spans.sum(span => span.surely_earned(query))
 }
 
 internal spec fn total_recorded(spans: [Span]) -> Int { spans.sum(span => span.recorded) }
 
 internal spec fn bounds_warmth(spans: [Span], readings: [Reading], log_base: Temperature?) -> Bool {
-  every period: Period {
-    every base: Temperature {
-      total_least(spans, period, base, log_base) <= true_warmth(readings, period, base)
-        and true_warmth(readings, period, base) <= total_most(spans, period, base, log_base)
-    }
+  every query: Query {
+    total_least(spans, query, log_base) <= true_warmth(readings, query.period, query.base)
+      and true_warmth(readings, query.period, query.base) <= total_most(spans, query, log_base)
   }
 }
 
@@ -91,13 +74,11 @@ internal proof fn adding_keeps_account(
   require accounts_for(spans, readings, log_base), span.is_just(reading, log_base)
   claim accounts_for(spans + [span], readings + [reading], log_base)
 
-  prove every period: Period {
-    every base: Temperature {
-      span.least(period, base, log_base) == reading.warmth(period, base)
-        and span.most(period, base, log_base) == reading.warmth(period, base)
-    }
+  prove every query: Query {
+    span.least(query, log_base) == reading.warmth(query.period, query.base)
+      and span.most(query, log_base) == reading.warmth(query.period, query.base)
   } by {
-    lone_is_exact(span, reading, log_base, period, base)
+    lone_is_exact(span, reading, query, log_base)
   }
 
   adding_divides(spans, readings, span, reading, log_base)
@@ -107,15 +88,14 @@ proof fn merging_widens(
   after: [Span],
   before: [Span],
   at: Int,
-  period: Period,
-  base: Temperature,
+  query: Query,
   log_base: Temperature?,
 ) {
   require merges(after, before, at)
-  claim total_least(after, period, base, log_base) <= total_least(before, period, base, log_base)
-  claim total_most(after, period, base, log_base) >= total_most(before, period, base, log_base)
+  claim total_least(after, query, log_base) <= total_least(before, query, log_base)
+  claim total_most(after, query, log_base) >= total_most(before, query, log_base)
 
-  merger_widens(after[at], before[at], before[at + 1], period, base, log_base)
+  merger_widens(after[at], before[at], before[at + 1], query, log_base)
 }
 
 proof fn merged_sum(after: [Span], before: [Span], at: Int, f: fn(Span) -> Int) {
@@ -133,13 +113,11 @@ proof fn merging_keeps_account(
   require merges(after, before, at), accounts_for(before, readings, log_base)
   claim accounts_for(after, readings, log_base)
 
-  prove every period: Period {
-    every base: Temperature {
-      total_least(after, period, base, log_base) <= total_least(before, period, base, log_base)
-        and total_most(after, period, base, log_base) >= total_most(before, period, base, log_base)
-    }
+  prove every query: Query {
+    total_least(after, query, log_base) <= total_least(before, query, log_base)
+      and total_most(after, query, log_base) >= total_most(before, query, log_base)
   } by {
-    merging_widens(after, before, at, period, base, log_base)
+    merging_widens(after, before, at, query, log_base)
   }
 
   merger_agrees(after[at], before[at], before[at + 1], log_base)
@@ -217,114 +195,94 @@ internal proof fn each_in_exactly_one(spans: [Span], readings: [Reading]) {
   }
 }
 
-internal proof fn totals_are_within_doubt(
-  spans: [Span],
-  period: Period,
-  base: Temperature,
-  log_base: Temperature?,
-) {
+internal proof fn totals_are_within_doubt(spans: [Span], query: Query, log_base: Temperature?) {
   require spans.all(span => span.agrees_with(log_base))
-  claim total_most(spans, period, base, log_base) - total_least(spans, period, base, log_base)
-    <= total_doubt(spans, period, base, log_base)
+  claim total_most(spans, query, log_base) - total_least(spans, query, log_base)
+    <= total_doubt(spans, query, log_base)
 
   if spans.last() is some(last) {
-    bounds_are_within_doubt(last, period, base, log_base)
-    totals_are_within_doubt(spans[..spans.size - 1], period, base, log_base)
+    bounds_are_within_doubt(last, query, log_base)
+    totals_are_within_doubt(spans[..spans.size - 1], query, log_base)
   }
 }
 
-internal proof fn earnings_tighten_totals(
-  spans: [Span],
-  period: Period,
-  base: Temperature,
-  log_base: Temperature?,
-) {
+internal proof fn earnings_tighten_totals(spans: [Span], query: Query, log_base: Temperature?) {
   require spans.all(span => span.agrees_with(log_base))
 
-  spec least = total_least(spans, period, base, log_base)
-  spec most = total_most(spans, period, base, log_base)
-  claim total_least(spans, period, base, none) <= least
-  claim most <= total_most(spans, period, base, none)
-  claim if log_base == base {
-    total_surely_earned(spans, period, base) <= least and most <= total_earned(spans, period)
+  spec least = total_least(spans, query, log_base)
+  spec most = total_most(spans, query, log_base)
+  claim total_least(spans, query, none) <= least
+  claim most <= total_most(spans, query, none)
+  claim if log_base == query.base {
+    total_surely_earned(spans, query) <= least and most <= total_earned(spans, query.period)
   } else {
-    least == total_least(spans, period, base, none)
-      and most == total_most(spans, period, base, none)
+    least == total_least(spans, query, none) and most == total_most(spans, query, none)
   }
 
   if spans.last() is some(last) {
-    earnings_tighten(last, period, base, log_base)
-    earnings_tighten_totals(spans[..spans.size - 1], period, base, log_base)
+    earnings_tighten(last, query, log_base)
+    earnings_tighten_totals(spans[..spans.size - 1], query, log_base)
   }
 }
 
-internal proof fn all_earnings_count(spans: [Span], period: Period, base: Temperature) {
-  require period.from == -time_limit, period.to == time_limit
-  require spans.all(span => span.agrees_with(base))
-  claim total_least(spans, period, base, base) == spans.sum(span => span.earned)
+internal proof fn all_earnings_count(spans: [Span], query: Query) {
+  require query.period.from == -time_limit, query.period.to == time_limit
+  require spans.all(span => span.agrees_with(query.base))
+  claim total_least(spans, query, query.base) == spans.sum(span => span.earned)
 
-  if spans.last() is some(last) { all_earnings_count(spans[..spans.size - 1], period, base) }
+  if spans.last() is some(last) { all_earnings_count(spans[..spans.size - 1], query) }
 }
 
 // The totals depend on a period only by the time that it shares with each span.
 internal proof fn only_shared_time_counts(
   spans: [Span],
-  a: Period,
-  b: Period,
-  base: Temperature,
+  a: Query,
+  b: Query,
   log_base: Temperature?,
 ) {
+  require a.base == b.base
   require every span in spans {
-    a.overlap(span.start, span.end) == b.overlap(span.start, span.end)
+    a.period.overlap(span.start, span.end) == b.period.overlap(span.start, span.end)
   }
 
-  claim total_least(spans, a, base, log_base) == total_least(spans, b, base, log_base)
-  claim total_most(spans, a, base, log_base) == total_most(spans, b, base, log_base)
+  claim total_least(spans, a, log_base) == total_least(spans, b, log_base)
+  claim total_most(spans, a, log_base) == total_most(spans, b, log_base)
 
   if spans.size > 0 {
-    only_shared_time_counts(spans[..spans.size - 1], a, b, base, log_base)
+    only_shared_time_counts(spans[..spans.size - 1], a, b, log_base)
   }
 }
 
-internal proof fn untouched_add_nothing(
-  spans: [Span],
-  period: Period,
-  base: Temperature,
-  log_base: Temperature?,
-) {
-  require every span in spans { period.to <= span.start and span.agrees_with(log_base) }
-  claim total_most(spans, period, base, log_base) == 0
+internal proof fn untouched_add_nothing(spans: [Span], query: Query, log_base: Temperature?) {
+  require every span in spans { query.period.to <= span.start and span.agrees_with(log_base) }
+  claim total_most(spans, query, log_base) == 0
 
   if spans.size > 0 {
-    untouched_add_nothing(spans[..spans.size - 1], period, base, log_base)
+    untouched_add_nothing(spans[..spans.size - 1], query, log_base)
   }
 }
 
 // Every reading is wholly in the period, and none is below the base unless it's the log's own.
 internal spec fn all_count_in_full(
   readings: [Reading],
-  period: Period,
-  base: Temperature,
+  query: Query,
   log_base: Temperature?,
 ) -> Bool {
   every each in readings {
-    period.from <= each.start
-      and each.end <= period.to
-      and (base <= each.temperature or log_base == base)
+    query.period.from <= each.start
+      and each.end <= query.period.to
+      and (query.base <= each.temperature or log_base == query.base)
   }
 }
 
 internal proof fn no_doubt_in_full(
   spans: [Span],
   readings: [Reading],
-  period: Period,
-  base: Temperature,
+  query: Query,
   log_base: Temperature?,
 ) {
   require divides(spans, readings, log_base)
-  claim if all_count_in_full(readings, period, base, log_base) {
-    total_doubt(spans, period, base, log_base) == 0
-  }
+  claim if all_count_in_full(readings, query, log_base) { total_doubt(spans, query, log_base) == 0 }
 
   // Each span's ends and low are those of readings, so it's inside the period, and is below the
   // base only if a reading is.

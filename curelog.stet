@@ -14,7 +14,7 @@ import ./runs { divides }
 import ./saves { Settings, SoundSave, State }
 import ./span { all_fit_interval, max_excess }
 import ./timeline { Timeline }
-import ./units { Reading, time_limit }
+import ./units { Query, Reading, time_limit }
 
 part proofs/curelog
 
@@ -286,6 +286,7 @@ pub fn CuringLog.spans(self) -> Spans {
 // Bounds the degree-hours above `base` during a period. Time below the base, and time without
 // readings, count as nothing.
 pub fn CuringLog.degree_hours(self, period: Period, base: Temperature) -> Bounds {
+  spec query = Query { period, base }
   claim result.lower >= 0
   claim every readings: [Reading] {
     if @is_log_of(readings) {
@@ -309,16 +310,16 @@ pub fn CuringLog.degree_hours(self, period: Period, base: Temperature) -> Bounds
   // However much has merged, that's also so of the whole history, above the log's base or one that
   // it never fell below.
   claim every readings: [Reading] {
-    if @is_log_of(readings) and all_count_in_full(readings, period, base, @base) {
+    if @is_log_of(readings) and all_count_in_full(readings, query, @base) {
       result.upper.units - result.lower.units <= 1
         and true_warmth(readings, period, base) < (result.lower.units + 1) * 3600
     }
   } by {
-    account.no_doubt_in_full(@timeline.spans, readings, period, base, @base)
+    account.no_doubt_in_full(@timeline.spans, readings, query, @base)
   }
 
   // Otherwise each bound misses the truth only by what the spans have forgotten, and the rounding.
-  spec doubt = total_doubt(@timeline.spans, period, base, @base)
+  spec doubt = total_doubt(@timeline.spans, query, @base)
   claim every readings: [Reading] {
     truth = true_warmth(readings, period, base)
     if @is_log_of(readings) {
@@ -329,29 +330,47 @@ pub fn CuringLog.degree_hours(self, period: Period, base: Temperature) -> Bounds
 
   // Above the log's base, each span keeps to what it earned.
   claim if @base == base {
-    result.lower.units >= total_surely_earned(@timeline.spans, period, base).floor_div(3600)
+    result.lower.units >= total_surely_earned(@timeline.spans, query).floor_div(3600)
       and result.upper.units <= total_earned(@timeline.spans, period).ceil_div(3600)
   }
 
   claim if @base == base and period == all_time {
     result.lower.units == @timeline.spans.sum(each => each.earned).floor_div(3600)
   } by {
-    account.all_earnings_count(@timeline.spans, period, base)
+    account.all_earnings_count(@timeline.spans, query)
   }
 
   // The spans' earnings never loosen a bound, and make no difference above any other base.
-  spec usual_lower = total_least(@timeline.spans, period, base, none).floor_div(3600)
-  spec usual_upper = total_most(@timeline.spans, period, base, none).ceil_div(3600)
+  spec usual_lower = total_least(@timeline.spans, query, none).floor_div(3600)
+  spec usual_upper = total_most(@timeline.spans, query, none).ceil_div(3600)
   claim usual_lower <= result.lower.units and result.upper.units <= usual_upper
   claim if @base != base {
     result.lower.units == usual_lower and result.upper.units == usual_upper
   }
 
   // The bounds are those of the spans, added up and then rounded once.
-  claim result.lower.units == total_least(@timeline.spans, period, base, @base).floor_div(3600)
-  claim result.upper.units == total_most(@timeline.spans, period, base, @base).ceil_div(3600)
+  claim result.lower.units == total_least(@timeline.spans, query, @base).floor_div(3600)
+  claim result.upper.units == total_most(@timeline.spans, query, @base).ceil_div(3600)
   claim never allocates
   claim terminates
+
+  (least, most) = @warmth_bounds(Query { period, base })
+  proof account.one_each(@timeline.spans)
+  proof account.totals_are_within_doubt(@timeline.spans, query, @base)
+  proof account.earnings_tighten_totals(@timeline.spans, query, @base)
+
+  // This is the only rounding, and it's outward.
+  Bounds {
+    lower: DegreeHours.units(least.floor_div(seconds_per_hour)),
+    upper: DegreeHours.units(most.ceil_div(seconds_per_hour)),
+  }
+}
+
+// The least and the most warmth that the readings can have had, before any rounding.
+fn CuringLog.warmth_bounds(self, query: Query) -> (Int, Int) {
+  claim result.0 == total_least(@timeline.spans, query, @base) and result.0 >= 0
+  claim result.1 == total_most(@timeline.spans, query, @base) and result.1 >= 0
+  claim if @timeline.spans.all(one => one.readings == 1) { result.0 == result.1 }
 
   spans = @timeline.unordered()
 
@@ -360,31 +379,23 @@ pub fn CuringLog.degree_hours(self, period: Period, base: Temperature) -> Bounds
   proof permutation_sum(spans, @timeline.spans, each => each.recorded)
   var least = 0, most = 0
   for at, each in spans {
-    invariant least == total_least(spans[..at], period, base, @base) and least >= 0
-    invariant most == total_most(spans[..at], period, base, @base)
+    invariant least == total_least(spans[..at], query, @base) and least >= 0
+    invariant most == total_most(spans[..at], query, @base)
     invariant if spans.all(one => one.readings == 1) { least == most }
     invariant max(least, most) <= max_excess * total_recorded(spans[..at]) and most >= 0
 
     prove total_recorded(spans[..at]) + each.recorded <= total_recorded(spans)
-    proof span.warmth_is_in_range(each, period, base, @base)
-    proof span.untouched_has_none(each, period, base, @base)
-    proof span.one_reading_has_no_range(each, period, base, @base)
-    if not period.touches(each.start, each.end) { continue }
-    least += each.least_warmth(period, base, @base)
-    most += each.most_warmth(period, base, @base)
+    proof span.warmth_is_in_range(each, query, @base)
+    proof span.untouched_has_none(each, query, @base)
+    proof span.one_reading_has_no_range(each, query, @base)
+    if not query.period.touches(each.start, each.end) { continue }
+    least += each.least_warmth(query, @base)
+    most += each.most_warmth(query, @base)
   }
 
-  proof account.one_each(@timeline.spans)
-  proof permutation_sum(spans, @timeline.spans, each => each.least(period, base, @base))
-  proof permutation_sum(spans, @timeline.spans, each => each.most(period, base, @base))
-  proof account.totals_are_within_doubt(@timeline.spans, period, base, @base)
-  proof account.earnings_tighten_totals(@timeline.spans, period, base, @base)
-
-  // This is the only rounding, and it's outward.
-  Bounds {
-    lower: DegreeHours.units(least.floor_div(seconds_per_hour)),
-    upper: DegreeHours.units(most.ceil_div(seconds_per_hour)),
-  }
+  proof permutation_sum(spans, @timeline.spans, each => each.least(query, @base))
+  proof permutation_sum(spans, @timeline.spans, each => each.most(query, @base))
+  (least, most)
 }
 
 // Whether it's certain that the period earned `target` degree-hours above `base`. A later merger
@@ -402,7 +413,7 @@ pub fn CuringLog.has_reached(self, period: Period, base: Temperature, target: De
 
   // Nor is anybody kept waiting once the warmth is past the target by what the spans have
   // forgotten.
-  spec doubt = total_doubt(@timeline.spans, period, base, @base)
+  spec doubt = total_doubt(@timeline.spans, Query { period, base }, @base)
   claim every readings: [Reading] {
     certain = true_warmth(readings, period, base) - doubt
     if @is_log_of(readings) and certain >= target.units * 3600 { result }

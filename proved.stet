@@ -8,7 +8,7 @@ import ./curelog {
 }
 import ./merging { is_in_order }
 import ./saves
-import ./units { Reading }
+import ./units { Query, Reading }
 
 // A loop over `spans()` meets every span once, in order of time.
 pub fn list_spans(log: CuringLog) -> List<Span> {
@@ -51,9 +51,11 @@ pub proof fn nothing_counts_before_pour(
   }
 
   spans = log.spans().remaining()
-  if period.to <= pour { untouched_add_nothing(spans, period, base, log.base) }
+  query = Query { period, base }
+  if period.to <= pour { untouched_add_nothing(spans, query, log.base) }
   if period.from <= pour <= period.to {
-    only_shared_time_counts(spans, period, Period { from: pour, to: period.to }, base, log.base)
+    from_pour = Query { period: Period { from: pour, to: period.to }, base }
+    only_shared_time_counts(spans, query, from_pour, log.base)
   }
 }
 
@@ -68,7 +70,8 @@ pub proof fn from_pour_is_all_time(
   claim log.degree_hours(so_far, base) == log.degree_hours(all_time, base)
   claim log.has_reached(so_far, base, target) == log.has_reached(all_time, base, target)
 
-  only_shared_time_counts(log.spans().remaining(), so_far, all_time, base, log.base)
+  (from_pour, whole) = (Query { period: so_far, base }, Query { period: all_time, base })
+  only_shared_time_counts(log.spans().remaining(), from_pour, whole, log.base)
 }
 
 // So above the log's base, no reading takes back a target that's been reached since the pour.

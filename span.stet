@@ -1,7 +1,7 @@
 // A span sums up a run of consecutive readings in a fixed amount of memory.
 
 import ./merging { loss }
-import ./units { Interval, Period, Reading, Seconds, SensorRange, Temperature, Time }
+import ./units { Interval, Period, Query, Reading, Seconds, SensorRange, Temperature, Time }
 
 part proofs/span
 
@@ -133,46 +133,36 @@ internal fn Span.merge_loss(self, later: Span) -> Int {
 // it above any other.
 
 // The least warmth that this span's readings can have had during the period.
-internal fn Span.least_warmth(
-  self,
-  period: Period,
-  base: Temperature,
-  log_base: Temperature?,
-) -> Int {
+internal fn Span.least_warmth(self, query: Query, log_base: Temperature?) -> Int {
   proved require @agrees_with(log_base)
-  claim result == @least(period, base, log_base)
+  claim result == @least(query, log_base)
   claim never panics
 
-  in_all = if log_base == base { @earned } else { @sum - base.units * @recorded }
-  if period.covers(@start, @end) { return max(0, in_all) }
+  in_all = if log_base == query.base { @earned } else { @sum - query.base.units * @recorded }
+  if query.period.covers(@start, @end) { return max(0, in_all) }
 
   // At worst, all of the gaps fall inside the period.
-  inside = max(0, period.overlap(@start, @end) - @unrecorded())
+  inside = max(0, query.period.overlap(@start, @end) - @unrecorded())
 
   // The time inside was no colder than the low, and the time outside no hotter than the high.
-  max(inside * above(@low, base), in_all - (@recorded - inside) * above(@high, base))
+  max(inside * above(@low, query.base), in_all - (@recorded - inside) * above(@high, query.base))
 }
 
 // The most warmth that this span's readings can have had during the period.
-internal fn Span.most_warmth(
-  self,
-  period: Period,
-  base: Temperature,
-  log_base: Temperature?,
-) -> Int {
+internal fn Span.most_warmth(self, query: Query, log_base: Temperature?) -> Int {
   proved require @agrees_with(log_base)
-  claim result == @most(period, base, log_base)
+  claim result == @most(query, log_base)
   claim never panics
 
-  proof ceiling_is_in_range(self, base)
-  in_all = if log_base == base { @earned } else { @most_in_all(base) }
-  if period.covers(@start, @end) { return in_all }
+  proof ceiling_is_in_range(self, query.base)
+  in_all = if log_base == query.base { @earned } else { @most_in_all(query.base) }
+  if query.period.covers(@start, @end) { return in_all }
 
   // At best, all of the gaps fall outside the period.
-  inside = min(period.overlap(@start, @end), @recorded)
+  inside = min(query.period.overlap(@start, @end), @recorded)
 
   // The time inside was no hotter than the high, and the time outside no colder than the low.
-  min(inside * above(@high, base), in_all - (@recorded - inside) * above(@low, base))
+  min(inside * above(@high, query.base), in_all - (@recorded - inside) * above(@low, query.base))
 }
 
 // The most warmth that the whole span can have had, going by its low, its high and its sum.

@@ -47,8 +47,8 @@ fn Span.warmth(
   base: Temperature,
   log_base: Temperature? = none,
 ) -> (Int, Int) {
-  period = Period { from, to }
-  (@least_warmth(period, base, log_base), @most_warmth(period, base, log_base))
+  query = Query { period: Period { from, to }, base }
+  (@least_warmth(query, log_base), @most_warmth(query, log_base))
 }
 
 test "a lone reading's warmth is exact for any period" {

@@ -58,6 +58,10 @@ internal fn Period.touches(self, start: Time, end: Time) -> Bool { @overlap(star
 
 internal fn Period.covers(self, start: Time, end: Time) -> Bool { @from <= start and end <= @to }
 
+// What a caller asks about: the warmth above `base` during `period`. That may be any base, and
+// needn't be the one that the log was given at setup, which is always called `log_base`.
+internal data Query { period: Period, base: Temperature }
+
 // The true warmth of a reading during a period, which all of the claims about bounds are judged by.
 // It's in hundredths of a degree times seconds.
 internal spec fn Reading.warmth(self, period: Period, base: Temperature) -> Int {

@@ -5,21 +5,16 @@ part of span
 
 // The bounds that the code works out, in exact arithmetic and without its shortcuts.
 
-internal spec fn Span.least(
-  self,
-  period: Period,
-  base: Temperature,
-  log_base: Temperature?,
-) -> Int {
-  inside = @least_inside(period)
-  in_all = if log_base == base { @earned } else { @sum - base.units * @recorded }
-  max(inside * excess(@low, base), in_all - (@recorded - inside) * excess(@high, base))
+internal spec fn Span.least(self, query: Query, log_base: Temperature?) -> Int {
+  inside = @least_inside(query.period)
+  in_all = if log_base == query.base { @earned } else { @sum - query.base.units * @recorded }
+  max(inside * excess(@low, query.base), in_all - (@recorded - inside) * excess(@high, query.base))
 }
 
-internal spec fn Span.most(self, period: Period, base: Temperature, log_base: Temperature?) -> Int {
-  inside = @most_inside(period)
-  in_all = if log_base == base { @earned } else { @ceiling(base) }
-  min(inside * excess(@high, base), in_all - (@recorded - inside) * excess(@low, base))
+internal spec fn Span.most(self, query: Query, log_base: Temperature?) -> Int {
+  inside = @most_inside(query.period)
+  in_all = if log_base == query.base { @earned } else { @ceiling(query.base) }
+  min(inside * excess(@high, query.base), in_all - (@recorded - inside) * excess(@low, query.base))
 }
 
 // The span's earnings are within the bounds that its other fields give for the log's base.
@@ -67,33 +62,28 @@ spec fn excess(temperature: Temperature, base: Temperature) -> Int {
 
 // How far apart a span's bounds may be. This is worked out from what the span has forgotten, and
 // not from the bounds, so it would catch bounds that were needlessly wide.
-internal spec fn Span.doubt(
-  self,
-  period: Period,
-  base: Temperature,
-  log_base: Temperature?,
-) -> Int {
-  seconds = min(@end, period.to) - max(@start, period.from)
+internal spec fn Span.doubt(self, query: Query, log_base: Temperature?) -> Int {
+  seconds = min(@end, query.period.to) - max(@start, query.period.from)
   range = @high.units - @low.units
-  if seconds <= 0 or base >= @high { return 0 }
+  if seconds <= 0 or query.base >= @high { return 0 }
 
   // Of a whole span, all that's unknown is how much of its time was below the base. That
   // doesn't matter for the log's own.
   if seconds == @end - @start {
-    return if base <= @low or log_base == base { 0 } else { range * @recorded / 4 }
+    return if query.base <= @low or log_base == query.base { 0 } else { range * @recorded / 4 }
   }
 
   // Of a part, it's also unknown which readings and which gaps were in that part.
   misplaced = min(@end - @start - @recorded, @recorded)
-  range * min(seconds, @recorded) + misplaced * max(0, @low.units - base.units)
+  range * min(seconds, @recorded) + misplaced * max(0, @low.units - query.base.units)
 }
 
 // The limits that README.md puts on a span's bounds above the log's base. Both are its earnings if
 // it's wholly inside the period.
 
-internal spec fn Span.surely_earned(self, period: Period, base: Temperature) -> Int {
-  outside = @end - @start - max(0, min(@end, period.to) - max(@start, period.from))
-  max(0, @earned - max(0, @high.units - base.units) * outside)
+internal spec fn Span.surely_earned(self, query: Query) -> Int {
+  outside = @end - @start - max(0, min(@end, query.period.to) - max(@start, query.period.from))
+  max(0, @earned - max(0, @high.units - query.base.units) * outside)
 }
 
 internal spec fn Span.earned_if_touched(self, period: Period) -> Int {
@@ -126,94 +116,67 @@ internal spec fn Span.is_merger_of(self, a: Span, b: Span) -> Bool {
 internal proof fn lone_is_exact(
   span: Span,
   reading: Reading,
+  query: Query,
   log_base: Temperature?,
-  period: Period,
-  base: Temperature,
 ) {
   require span.is_just(reading, log_base)
-  claim span.least(period, base, log_base) == reading.warmth(period, base)
-  claim span.most(period, base, log_base) == reading.warmth(period, base)
+  claim span.least(query, log_base) == reading.warmth(query.period, query.base)
+  claim span.most(query, log_base) == reading.warmth(query.period, query.base)
 
-  prove reading.warmth(period, base) == span.most_inside(period) * excess(span.low, base)
+  prove reading.warmth(query.period, query.base)
+    == span.most_inside(query.period) * excess(span.low, query.base)
 }
 
-internal proof fn one_reading_has_no_range(
-  span: Span,
-  period: Period,
-  base: Temperature,
-  log_base: Temperature?,
-) {
+internal proof fn one_reading_has_no_range(span: Span, query: Query, log_base: Temperature?) {
   require span.agrees_with(log_base)
-  claim if span.readings == 1 {
-    span.least(period, base, log_base) == span.most(period, base, log_base)
-  }
+  claim if span.readings == 1 { span.least(query, log_base) == span.most(query, log_base) }
 }
 
-internal proof fn untouched_has_none(
-  span: Span,
-  period: Period,
-  base: Temperature,
-  log_base: Temperature?,
-) {
+internal proof fn untouched_has_none(span: Span, query: Query, log_base: Temperature?) {
   require span.agrees_with(log_base)
-  claim if min(span.end, period.to) <= max(span.start, period.from) {
-    span.least(period, base, log_base) == 0 and span.most(period, base, log_base) == 0
+  claim if min(span.end, query.period.to) <= max(span.start, query.period.from) {
+    span.least(query, log_base) == 0 and span.most(query, log_base) == 0
   }
 
-  ceiling_is_in_range(span, base)
+  ceiling_is_in_range(span, query.base)
 }
 
-internal proof fn warmth_is_in_range(
-  span: Span,
-  period: Period,
-  base: Temperature,
-  log_base: Temperature?,
-) {
+internal proof fn warmth_is_in_range(span: Span, query: Query, log_base: Temperature?) {
   require span.agrees_with(log_base)
-  claim 0 <= span.least(period, base, log_base) <= max_excess * span.recorded
-  claim 0 <= span.most(period, base, log_base) <= max_excess * span.recorded
+  claim 0 <= span.least(query, log_base) <= max_excess * span.recorded
+  claim 0 <= span.most(query, log_base) <= max_excess * span.recorded
 }
 
-internal proof fn bounds_are_within_doubt(
-  span: Span,
-  period: Period,
-  base: Temperature,
-  log_base: Temperature?,
-) {
+internal proof fn bounds_are_within_doubt(span: Span, query: Query, log_base: Temperature?) {
   require span.agrees_with(log_base)
-  claim span.most(period, base, log_base) - span.least(period, base, log_base)
-    <= span.doubt(period, base, log_base)
+  claim span.most(query, log_base) - span.least(query, log_base) <= span.doubt(query, log_base)
 
-  seconds = min(span.end, period.to) - max(span.start, period.from)
+  seconds = min(span.end, query.period.to) - max(span.start, query.period.from)
   if seconds == span.end - span.start {
-    if span.low < base < span.high { ceiling_is_near_the_mean(span, base) }
+    if span.low < query.base < span.high { ceiling_is_near_the_mean(span, query.base) }
   } else {
-    (least, most) = (span.least_inside(period), span.most_inside(period))
-    low = excess(span.low, base)
+    (least, most) = (span.least_inside(query.period), span.most_inside(query.period))
+    low = excess(span.low, query.base)
     prove (most - least) * low <= min(span.end - span.start - span.recorded, span.recorded) * low
   }
 }
 
-internal proof fn earnings_tighten(
-  span: Span,
-  period: Period,
-  base: Temperature,
-  log_base: Temperature?,
-) {
+internal proof fn earnings_tighten(span: Span, query: Query, log_base: Temperature?) {
   require span.agrees_with(log_base)
 
-  spec least = span.least(period, base, log_base)
-  spec most = span.most(period, base, log_base)
-  claim span.least(period, base, none) <= least and most <= span.most(period, base, none)
-  claim if log_base == base {
-    span.surely_earned(period, base) <= least and most <= span.earned_if_touched(period)
+  spec least = span.least(query, log_base)
+  spec most = span.most(query, log_base)
+  claim span.least(query, none) <= least and most <= span.most(query, none)
+  claim if log_base == query.base {
+    span.surely_earned(query) <= least and most <= span.earned_if_touched(query.period)
   } else {
-    least == span.least(period, base, none) and most == span.most(period, base, none)
+    least == span.least(query, none) and most == span.most(query, none)
   }
 
   // Without this step, the search takes several seconds.
+  period = query.period
   outside = span.end - span.start - max(0, min(span.end, period.to) - max(span.start, period.from))
-  high = excess(span.high, base)
+  high = excess(span.high, query.base)
   prove (span.recorded - span.least_inside(period)) * high <= outside * high
 }
 
@@ -250,18 +213,16 @@ internal proof fn merger_widens(
   both: Span,
   a: Span,
   b: Span,
-  period: Period,
-  base: Temperature,
+  query: Query,
   log_base: Temperature?,
 ) {
   require both.is_merger_of(a, b)
-  claim both.least(period, base, log_base)
-    <= a.least(period, base, log_base) + b.least(period, base, log_base)
-  claim both.most(period, base, log_base)
-    >= a.most(period, base, log_base) + b.most(period, base, log_base)
+  claim both.least(query, log_base) <= a.least(query, log_base) + b.least(query, log_base)
+  claim both.most(query, log_base) >= a.most(query, log_base) + b.most(query, log_base)
 
-  lows = (excess(both.low, base), excess(a.low, base), excess(b.low, base))
-  highs = (excess(both.high, base), excess(a.high, base), excess(b.high, base))
+  lows = (excess(both.low, query.base), excess(a.low, query.base), excess(b.low, query.base))
+  highs = (excess(both.high, query.base), excess(a.high, query.base), excess(b.high, query.base))
+  period = query.period
   least = (both.least_inside(period), a.least_inside(period), b.least_inside(period))
   most = (both.most_inside(period), a.most_inside(period), b.most_inside(period))
 
@@ -269,7 +230,7 @@ internal proof fn merger_widens(
   more_time_and_hotter((both.recorded - least.0, a.recorded - least.1, b.recorded - least.2), highs)
   more_time_and_hotter(most, highs)
   less_time_and_colder((both.recorded - most.0, a.recorded - most.1, b.recorded - most.2), lows)
-  ceiling_grows(both, a, b, base)
+  ceiling_grows(both, a, b, query.base)
 }
 
 internal proof fn merger_agrees(both: Span, a: Span, b: Span, log_base: Temperature?) {
