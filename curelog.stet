@@ -5,15 +5,16 @@ pub module
 // A panic would lose a log that can't be taken again. This covers every module of the package.
 must not panic
 
-import ./account {
-  accounts_for, all_count_in_full, total_doubt, total_earned, total_least, total_most,
-  total_recorded, total_surely_earned, true_warmth,
-}
+import ./account { accounts_for, true_warmth }
 import ./merging { is_fitted, is_in_order }
 import ./runs { divides }
 import ./saves { Settings, SoundSave, State }
 import ./span { all_fit_interval, max_excess }
 import ./timeline { Timeline }
+import ./totals {
+  all_count_in_full, total_doubt, total_earned, total_least, total_most, total_recorded,
+  total_surely_earned,
+}
 import ./units { Query, Reading, time_limit }
 
 part proofs/curelog
@@ -221,20 +222,20 @@ pub fn CuringLog.record(edit self, at: Time, temperature: Temperature)
   spec before = @timeline.spans
   prove every each in @timeline.spans { each.end <= @latest }
   @timeline.add(newest)
-  proof account.fitting_keeps_possible(
+  proof merging.fitting_keeps_possible(
     @timeline.spans,
     before + [newest],
     @timeline.capacity(),
     @range,
     @base,
   )
-  proof account.fitting_keeps_interval(
+  proof merging.fitting_keeps_interval(
     @timeline.spans,
     before + [newest],
     @timeline.capacity(),
     @interval,
   )
-  proof account.fitting_keeps_earnings(@timeline.spans, before + [newest], @timeline.capacity())
+  proof merging.fitting_keeps_earnings(@timeline.spans, before + [newest], @timeline.capacity())
   prove every readings: [Reading] {
     if accounts_for(before, readings, @base) {
       accounts_for(@timeline.spans, readings + [reading], @base)
@@ -270,7 +271,8 @@ pub fn CuringLog.spans(self) -> Spans {
       }
     }
   } by {
-    account.each_in_exactly_one(@timeline.spans, readings)
+    runs.none_is_lost(@timeline.spans, readings, @base)
+    runs.each_in_exactly_one(@timeline.spans, readings)
   }
 
   // None has a temperature that the sensor can't have read.
@@ -305,6 +307,8 @@ pub fn CuringLog.degree_hours(self, period: Period, base: Temperature) -> Bounds
     if @is_log_of(readings) and readings.size <= @timeline.capacity() {
       result.upper.units - result.lower.units <= 1
     }
+  } by {
+    runs.none_is_lost(@timeline.spans, readings, @base)
   }
 
   // However much has merged, that's also so of the whole history, above the log's base or one that
@@ -315,7 +319,7 @@ pub fn CuringLog.degree_hours(self, period: Period, base: Temperature) -> Bounds
         and true_warmth(readings, period, base) < (result.lower.units + 1) * 3600
     }
   } by {
-    account.no_doubt_in_full(@timeline.spans, readings, query, @base)
+    totals.no_doubt_in_full(@timeline.spans, readings, query, @base)
   }
 
   // Otherwise each bound misses the truth only by what the spans have forgotten, and the rounding.
@@ -337,7 +341,7 @@ pub fn CuringLog.degree_hours(self, period: Period, base: Temperature) -> Bounds
   claim if @base == base and period == all_time {
     result.lower.units == @timeline.spans.sum(each => each.earned).floor_div(3600)
   } by {
-    account.all_earnings_count(@timeline.spans, query)
+    totals.all_earnings_count(@timeline.spans, query)
   }
 
   // The spans' earnings never loosen a bound, and make no difference above any other base.
@@ -355,9 +359,9 @@ pub fn CuringLog.degree_hours(self, period: Period, base: Temperature) -> Bounds
   claim terminates
 
   (least, most) = @warmth_bounds(Query { period, base })
-  proof account.one_each(@timeline.spans)
-  proof account.totals_are_within_doubt(@timeline.spans, query, @base)
-  proof account.earnings_tighten_totals(@timeline.spans, query, @base)
+  proof runs.one_each(@timeline.spans)
+  proof totals.totals_are_within_doubt(@timeline.spans, query, @base)
+  proof totals.earnings_tighten_totals(@timeline.spans, query, @base)
 
   // This is the only rounding, and it's outward.
   Bounds {
@@ -375,7 +379,7 @@ fn CuringLog.warmth_bounds(self, query: Query) -> (Int, Int) {
   spans = @timeline.unordered()
 
   // The totals can't overflow, since spans that don't overlap have only so much time between them.
-  proof account.recorded_is_limited(@timeline.spans)
+  proof totals.recorded_is_limited(@timeline.spans)
   proof permutation_sum(spans, @timeline.spans, each => each.recorded)
   var least = 0, most = 0
   for at, each in spans {
@@ -441,6 +445,8 @@ pub fn CuringLog.envelope(self, period: Period) -> Envelope? {
         result is some(found) and found.low <= reading.temperature <= found.high
       }
     }
+  } by {
+    runs.none_is_lost(@timeline.spans, readings, @base)
   }
 
   // It's exactly the lowest low and the highest high of the spans that the period touches.

@@ -1,6 +1,9 @@
 // Which spans merge when memory is full, said of a plain list. Nothing here is compiled.
 
-import ./span { Span }
+import ./span { Span, all_fit_interval, merger_is_possible }
+import ./units { Interval, SensorRange, Temperature }
+
+part proofs/merging
 
 // Each span ends before any later one starts, so no second is in two of them.
 internal spec fn is_in_order(spans: [Span]) -> Bool {

@@ -1,13 +1,13 @@
 // Rules about several calls, each as a function that makes them. This file is only here for its
 // proofs, and the package's users can't import it.
 
-import ./account { only_shared_time_counts, untouched_add_nothing }
 import ./curelog {
   CuringLog, DegreeHours, Interval, OutOfOrder, OutOfRange, Period, Span, Temperature, Time,
   all_time, save_size,
 }
 import ./merging { is_in_order }
 import ./saves
+import ./totals { nothing_before_spans, only_shared_time_counts }
 import ./units { Query, Reading }
 
 // A loop over `spans()` meets every span once, in order of time.
@@ -52,7 +52,7 @@ pub proof fn nothing_counts_before_pour(
 
   spans = log.spans().remaining()
   query = Query { period, base }
-  if period.to <= pour { untouched_add_nothing(spans, query, log.base) }
+  if period.to <= pour { nothing_before_spans(spans, query, log.base) }
   if period.from <= pour <= period.to {
     from_pour = Query { period: Period { from: pour, to: period.to }, base }
     only_shared_time_counts(spans, query, from_pour, log.base)

@@ -1,7 +1,7 @@
 // What it means for spans to divide up the readings, each being the exact summary of its own run of
 // them. Nothing here is compiled.
 
-import ./merging { merges }
+import ./merging { is_in_order, merges }
 import ./span { Span }
 import ./units { Reading, Temperature }
 
@@ -31,6 +31,45 @@ internal spec fn divides(spans: [Span], readings: [Reading], log_base: Temperatu
   cut >= 0
     and sums_up(last, readings[cut..], log_base)
     and divides(spans[..spans.size - 1], readings[..cut], log_base)
+}
+
+internal spec fn holds_each(spans: [Span], readings: [Reading]) -> Bool {
+  every reading in readings {
+    any span in spans { holds(span, reading) }
+  }
+}
+
+internal spec fn adds_up(spans: [Span], readings: [Reading]) -> Bool {
+  spans.sum(span => span.readings) == readings.size
+    and spans.sum(span => span.recorded) == readings.sum(each => each.end - each.start)
+    and spans.sum(span => span.sum)
+      == readings.sum(each => each.temperature.units * (each.end - each.start))
+}
+
+// Dividing the readings loses none of them, and counts none twice.
+internal proof fn none_is_lost(spans: [Span], readings: [Reading], log_base: Temperature?) {
+  require divides(spans, readings, log_base)
+  claim holds_each(spans, readings) and adds_up(spans, readings)
+
+  if spans.last() is some(last) {
+    cut = readings.size - last.readings
+    none_is_lost(spans[..spans.size - 1], readings[..cut], log_base)
+  }
+}
+
+internal proof fn each_in_exactly_one(spans: [Span], readings: [Reading]) {
+  require is_in_order(spans), holds_each(spans, readings)
+  claim every reading in readings {
+    spans.count(span => span.start < reading.end and reading.start < span.end) == 1
+  }
+}
+
+// With as many spans as readings, nothing has been merged.
+internal proof fn one_each(spans: [Span]) {
+  claim spans.sum(span => span.readings) >= spans.size
+  claim if spans.sum(span => span.readings) == spans.size { spans.all(span => span.readings == 1) }
+
+  if spans.size > 0 { one_each(spans[..spans.size - 1]) }
 }
 
 // The span's ends, its low and its high are all those of real readings.

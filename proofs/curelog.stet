@@ -20,5 +20,6 @@ proof fn extremes_were_read(
   }
 
   runs.spans_are_drawn_from(spans, readings, log_base)
-  account.one_each(spans)
+  runs.none_is_lost(spans, readings, log_base)
+  runs.one_each(spans)
 }
