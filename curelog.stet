@@ -1,4 +1,7 @@
 // Keeps an open-ended temperature history in fixed memory, by merging old spans of readings.
+//
+// The public calls are here, each with its claims above its code. terms.stet defines the terms that
+// the claims use, and the private helpers come last.
 
 pub module
 
@@ -17,7 +20,7 @@ import ./totals {
 }
 import ./units { Query, Reading, time_limit }
 
-part proofs/curelog
+part terms, proofs/curelog
 
 pub type Time = units.Time
 pub type Seconds = units.Seconds
@@ -63,35 +66,6 @@ pub type CuringLog {
 }
   claim if @timeline.spans.last() is some(last) { @latest == last.end }
   claim every each in @timeline.spans { each.is_possible(@range, @base) }
-
-// The log is a true account of these readings. A new log is one of none, and `record` adds each
-// that it takes. The claims about answers hold for any such readings, so they depend only on what
-// the log stores, and not on how it came by it.
-internal spec fn CuringLog.is_log_of(self, readings: [Reading]) -> Bool {
-  accounts_for(@timeline.spans, readings, @base)
-    and @timeline.spans.size == min(readings.size, @timeline.capacity())
-    and (if readings.last() is some(last) { @latest == last.end })
-    and are_believable(readings, @range)
-}
-
-// The log credits no time before this, and never will.
-internal spec fn CuringLog.start(self) -> Time {
-  claim result <= @latest
-  claim every each in @timeline.spans { result <= each.start and each.end <= @latest }
-
-  @timeline.spans.first()?.start else @latest
-}
-
-// The period begins no later than the log does, and goes on at least to its last reading.
-internal spec fn CuringLog.is_within(self, period: Period) -> Bool {
-  period.from <= @start() and @latest <= period.to
-}
-
-// No second is counted twice, and no reading is one that the sensor can't have read.
-spec fn are_believable(readings: [Reading], range: SensorRange) -> Bool {
-  (every i in 1..readings.size { readings[i - 1].end <= readings[i].start })
-    and (every reading in readings { range.lowest <= reading.temperature <= range.highest })
-}
 
 // A reading wasn't later than the one before it, so taking it would count the same time twice. The
 // pour counts as the one before the first.
@@ -218,40 +192,10 @@ pub fn CuringLog.record(edit self, at: Time, temperature: Temperature)
   if at <= @latest { fail OutOfOrder { at, latest: @latest } }
   if not @range.lowest <= temperature <= @range.highest { fail OutOfRange { at, temperature } }
   reading = Reading { start: max(@latest, at - @interval), end: at, temperature }
-  newest = Span.of(reading, @base)
-  spec before = @timeline.spans
   prove every each in @timeline.spans { each.end <= @latest }
-  @timeline.add(newest)
-  proof merging.fitting_keeps_possible(
-    @timeline.spans,
-    before + [newest],
-    @timeline.capacity(),
-    @range,
-    @base,
-  )
-  proof merging.fitting_keeps_interval(
-    @timeline.spans,
-    before + [newest],
-    @timeline.capacity(),
-    @interval,
-  )
-  proof merging.fitting_keeps_earnings(@timeline.spans, before + [newest], @timeline.capacity())
-  prove every readings: [Reading] {
-    if accounts_for(before, readings, @base) {
-      accounts_for(@timeline.spans, readings + [reading], @base)
-    }
-  } by {
-    account.adding_keeps_account(before, readings, newest, reading, @base)
-    account.fitting_keeps_account(
-      @timeline.spans,
-      before + [newest],
-      @timeline.capacity(),
-      readings + [reading],
-      @base,
-    )
-  }
-
+  @timeline.add(Span.of(reading, @base))
   @latest = at
+  proof taking_keeps_rules(old self, reading, @timeline.spans)
 }
 
 // The spans, from the oldest to the newest.
@@ -370,38 +314,6 @@ pub fn CuringLog.degree_hours(self, period: Period, base: Temperature) -> Bounds
   }
 }
 
-// The least and the most warmth that the readings can have had, before any rounding.
-fn CuringLog.warmth_bounds(self, query: Query) -> (Int, Int) {
-  claim result.0 == total_least(@timeline.spans, query, @base) and result.0 >= 0
-  claim result.1 == total_most(@timeline.spans, query, @base) and result.1 >= 0
-  claim if @timeline.spans.all(one => one.readings == 1) { result.0 == result.1 }
-
-  spans = @timeline.unordered()
-
-  // The totals can't overflow, since spans that don't overlap have only so much time between them.
-  proof totals.recorded_is_limited(@timeline.spans)
-  proof permutation_sum(spans, @timeline.spans, each => each.recorded)
-  var least = 0, most = 0
-  for at, each in spans {
-    invariant least == total_least(spans[..at], query, @base) and least >= 0
-    invariant most == total_most(spans[..at], query, @base)
-    invariant if spans.all(one => one.readings == 1) { least == most }
-    invariant max(least, most) <= max_excess * total_recorded(spans[..at]) and most >= 0
-
-    prove total_recorded(spans[..at]) + each.recorded <= total_recorded(spans)
-    proof span.warmth_is_in_range(each, query, @base)
-    proof span.untouched_has_none(each, query, @base)
-    proof span.one_reading_has_no_range(each, query, @base)
-    if not query.period.touches(each.start, each.end) { continue }
-    least += each.least_warmth(query, @base)
-    most += each.most_warmth(query, @base)
-  }
-
-  proof permutation_sum(spans, @timeline.spans, each => each.least(query, @base))
-  proof permutation_sum(spans, @timeline.spans, each => each.most(query, @base))
-  (least, most)
-}
-
 // Whether it's certain that the period earned `target` degree-hours above `base`. A later merger
 // can turn a yes into a no, though the yes was right, so keep it if you'll need it. That never
 // happens for `all_time` above the log's base.
@@ -477,27 +389,6 @@ pub fn CuringLog.envelope(self, period: Period) -> Envelope? {
 
   prove is_envelope_of(envelope, @timeline.spans, period)
   envelope
-}
-
-// All of the log but where it stores its spans.
-internal spec fn CuringLog.state(self) -> State {
-  State { settings: @settings(), latest: @latest, spans: @timeline.spans }
-}
-
-// The bytes begin with this log's save.
-internal spec fn CuringLog.is_saved_in(self, bytes: [u8]) -> Bool {
-  saves.is_save_of(bytes, @state())
-}
-
-// The logs differ at most in where they store their spans. proved.stet shows that no call can tell.
-internal spec fn CuringLog.is_like(self, other: CuringLog) -> Bool { @state() == other.state() }
-
-spec fn CuringLog.outranks(self, other: CuringLog) -> Bool {
-  @latest > other.latest or (@latest == other.latest and @interval < other.interval)
-}
-
-spec fn is_blank(bytes: [u8]) -> Bool {
-  (every byte in bytes { byte == 0 }) or (every byte in bytes { byte == 255 })
 }
 
 // The bytes that a save takes, for any log of this capacity.
@@ -583,13 +474,6 @@ pub fn CuringLog.restore_latest(first: [u8], second: [u8]) -> (CuringLog, Place)
   }
 }
 
-// Saves with no reading between them can't show which came later. The shorter interval is the
-// cautious one, since it credits less of an outage.
-fn is_preferred(save: SoundSave, other: SoundSave) -> Bool {
-  if save.latest != other.latest { return save.latest > other.latest }
-  save.settings.interval < other.settings.interval
-}
-
 // Whether the bytes begin with a sound save that has time from before `pour`, or whose first
 // reading could stand for some.
 pub fn save_starts_before(bytes: [u8], pour: Time) -> Bool {
@@ -604,6 +488,45 @@ pub fn save_starts_before(bytes: [u8], pour: Time) -> Bool {
   SoundSave.of(bytes) is some(save) and save.start() < pour
 }
 
+// The least and the most warmth that the readings can have had, before any rounding.
+fn CuringLog.warmth_bounds(self, query: Query) -> (Int, Int) {
+  claim result.0 == total_least(@timeline.spans, query, @base) and result.0 >= 0
+  claim result.1 == total_most(@timeline.spans, query, @base) and result.1 >= 0
+  claim if @timeline.spans.all(one => one.readings == 1) { result.0 == result.1 }
+
+  spans = @timeline.unordered()
+
+  // The totals can't overflow, since spans that don't overlap have only so much time between them.
+  proof totals.recorded_is_limited(@timeline.spans)
+  proof permutation_sum(spans, @timeline.spans, each => each.recorded)
+  var least = 0, most = 0
+  for at, each in spans {
+    invariant least == total_least(spans[..at], query, @base) and least >= 0
+    invariant most == total_most(spans[..at], query, @base)
+    invariant if spans.all(one => one.readings == 1) { least == most }
+    invariant max(least, most) <= max_excess * total_recorded(spans[..at]) and most >= 0
+
+    prove total_recorded(spans[..at]) + each.recorded <= total_recorded(spans)
+    proof span.warmth_is_in_range(each, query, @base)
+    proof span.untouched_has_none(each, query, @base)
+    proof span.one_reading_has_no_range(each, query, @base)
+    if not query.period.touches(each.start, each.end) { continue }
+    least += each.least_warmth(query, @base)
+    most += each.most_warmth(query, @base)
+  }
+
+  proof permutation_sum(spans, @timeline.spans, each => each.least(query, @base))
+  proof permutation_sum(spans, @timeline.spans, each => each.most(query, @base))
+  (least, most)
+}
+
+// Saves with no reading between them can't show which came later. The shorter interval is the
+// cautious one, since it credits less of an outage.
+fn is_preferred(save: SoundSave, other: SoundSave) -> Bool {
+  if save.latest != other.latest { return save.latest > other.latest }
+  save.settings.interval < other.settings.interval
+}
+
 fn CuringLog.from_save(save: SoundSave) -> CuringLog {
   claim result.state() == save.state()
 
@@ -613,23 +536,4 @@ fn CuringLog.from_save(save: SoundSave) -> CuringLog {
 
 fn CuringLog.settings(self) -> Settings {
   Settings { capacity: @capacity(), interval: @interval, range: @range, base: @base }
-}
-
-spec fn is_envelope_of(envelope: Envelope?, spans: [Span], period: Period) -> Bool {
-  found = envelope else return spans.all(each => not is_during(each, period))
-  spans.all(
-    each => not is_during(each, period) or (found.low <= each.low and each.high <= found.high)
-  )
-    and spans.any(each => is_during(each, period) and each.low == found.low)
-    and spans.any(each => is_during(each, period) and each.high == found.high)
-}
-
-spec fn is_during(one: Span, period: Period) -> Bool {
-  max(one.start, period.from) < min(one.end, period.to)
-}
-
-spec fn was_read(temperature: Temperature, readings: [Reading], period: Period) -> Bool {
-  any each in readings {
-    each.temperature == temperature and max(each.start, period.from) < min(each.end, period.to)
-  }
 }

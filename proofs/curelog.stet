@@ -1,6 +1,32 @@
-// Why an envelope's low and high are temperatures that were really read.
+// Why taking a reading keeps a log's rules, and why an envelope's low and high were really read.
 
 part of curelog
+
+// `after` is the log's spans once it has taken the reading.
+proof fn taking_keeps_rules(log: CuringLog, reading: Reading, after: [Span]) {
+  spec before = log.timeline.spans
+  spec newest = Span.of(reading, log.base)
+  spec added = before + [newest]
+
+  require is_fitted(after, added, log.capacity())
+  require log.range.lowest <= reading.temperature <= log.range.highest
+
+  claim every each in after { each.is_possible(log.range, log.base) }
+  claim if all_fit_interval(added, log.interval) { all_fit_interval(after, log.interval) }
+  claim after.sum(each => each.earned) == added.sum(each => each.earned)
+  claim every readings: [Reading] {
+    if accounts_for(before, readings, log.base) {
+      accounts_for(after, readings + [reading], log.base)
+    }
+  } by {
+    account.adding_keeps_account(before, readings, newest, reading, log.base)
+    account.fitting_keeps_account(after, added, log.capacity(), readings + [reading], log.base)
+  }
+
+  merging.fitting_keeps_possible(after, added, log.capacity(), log.range, log.base)
+  merging.fitting_keeps_interval(after, added, log.capacity(), log.interval)
+  merging.fitting_keeps_earnings(after, added, log.capacity())
+}
 
 proof fn extremes_were_read(
   spans: [Span],
