@@ -14,6 +14,7 @@ proof fn taking_keeps_rules(log: CuringLog, reading: Reading, after: [Span]) {
   claim every each in after { each.is_possible(log.range, log.base) }
   claim if all_fit_interval(added, log.interval) { all_fit_interval(after, log.interval) }
   claim after.sum(each => each.earned) == added.sum(each => each.earned)
+  claim total_recorded(after) == total_recorded(before) + newest.recorded
   claim every readings: [Reading] {
     if accounts_for(before, readings, log.base) {
       accounts_for(after, readings + [reading], log.base)
@@ -25,7 +26,7 @@ proof fn taking_keeps_rules(log: CuringLog, reading: Reading, after: [Span]) {
 
   merging.fitting_keeps_possible(after, added, log.capacity(), log.range, log.base)
   merging.fitting_keeps_interval(after, added, log.capacity(), log.interval)
-  merging.fitting_keeps_earnings(after, added, log.capacity())
+  merging.fitting_keeps_totals(after, added, log.capacity())
 }
 
 proof fn extremes_were_read(

@@ -28,7 +28,8 @@ internal proof fn fitting_keeps_interval(
   claim if all_fit_interval(before, interval) { all_fit_interval(after, interval) }
 }
 
-internal proof fn fitting_keeps_earnings(after: [Span], before: [Span], capacity: Int) {
+internal proof fn fitting_keeps_totals(after: [Span], before: [Span], capacity: Int) {
   require is_fitted(after, before, capacity)
   claim after.sum(span => span.earned) == before.sum(span => span.earned)
+  claim after.sum(span => span.recorded) == before.sum(span => span.recorded)
 }

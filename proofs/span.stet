@@ -191,6 +191,8 @@ proof fn ceiling_is_near_the_mean(span: Span, base: Temperature) {
   steady = max(0, over_low - below * span.recorded)
   extra = span.ceiling(base) - steady
   prove extra * (below + above) <= span.recorded * below * above
+
+  // A square is never negative, so the product is largest with the base in the middle.
   prove (below - above) * (below - above) >= 0
   prove span.recorded * (4 * below * above) <= span.recorded * ((below + above) * (below + above))
 }
